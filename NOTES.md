@@ -1,0 +1,19 @@
+# Notes
+
+## Open questions about the spec
+- **When can an open outlet no longer drain?** We take it to be when the tank below has backed up
+  to the outlet's height. From then on the two tanks share one level, and rise together.
+- **Does "a slow trickle" ever divide?** We use one trickle, into one tank. It could only divide
+  between two outlets at one height, and those layouts are discarded. So every event falls on a
+  whole centimeter, and every amount is an exact fraction of a liter.
+- **How close is too close on paper?** We say under 4 mm when printed at full size. We hold rims
+  to that as well as outlets, anywhere on the sheet, since both decide the answer.
+
+## Rules that must always hold
+1. The water poured in equals the water held, exactly.
+2. A tank never rises above an open outlet that can still drain.
+3. Water never gets past a plug, or into a tank that nothing has spilled into.
+4. A puzzle has one answer: one tank overflows first, and no other is close.
+5. No two outlets or rims are too close in height to tell apart on paper.
+6. The picture shows the system that the key solves, with nothing crossed or hidden.
+7. The same puzzle number and tank count always give the same puzzle and key.
