@@ -2,10 +2,19 @@
 //
 // A trickle has time to settle, so it always ends up on the lowest surface that it can reach. If
 // several tanks have that level, they're joined by flooded pipes, and rise together.
+import ./legibility { is_legible, min_gap }
 import ./plumbing { Height, System, Tank, front_to_back }
 
-// The tanks in `rising` take in `milliliters` between them, and reach `level`.
-pub data Event { rising: List<Size>, level: Height, milliliters: Int }
+pub type Change =
+  | starts_to_fill  // The tank that feeds it has reached its pipe's outlet.
+  | backs_up        // It has reached its own feed's outlet, and joins the tank that feeds it.
+  | overflows
+
+// When the rising water gets to `level`, `change` happens to `tank`.
+pub data Stop { tank: Size, change: Change, level: Height }
+
+// The tanks in `rising` take in `milliliters` between them, which brings them to `stop`.
+pub data Event { rising: List<Size>, milliliters: Int, stop: Stop }
 
 // The state of the water, between two events.
 pub type Water {
@@ -32,6 +41,16 @@ pub type Water {
         and @levels[pipe.source] >= @levels[index]
     }
   }
+  // Water only pauses at the height of a rim or an outlet.
+  claim every index, tank in @system.tanks {
+    @levels[index] == tank.floor or is_mark(@system.tanks, @levels[index])
+  }
+
+spec fn is_mark(tanks: [Tank], height: Int) -> Bool {
+  any tank in tanks {
+    tank.rim == height or (tank.feed is some(pipe) and pipe.outlet == height)
+  }
+}
 
 spec fn held_in(tank: Tank, level: Int) -> Int { (level - tank.floor) * tank.width * front_to_back }
 
@@ -49,13 +68,29 @@ pub fn pour_until_overflow(system: System) -> Outcome {
     and result.water.levels[result.overflowing] == system.tanks[result.overflowing].rim
   claim result.events.sum(event => event.milliliters) == result.water.poured
 
+  // There's no tie, and no near miss.
+  claim if is_legible(system.tanks) {
+    every index, tank in system.tanks {
+      index == result.overflowing or result.water.levels[index] <= tank.rim - min_gap
+    }
+  }
+
   var water = Water { system, levels: system.tanks.map(tank => tank.floor), poured: 0 }
   var events = List<Event>()
   loop {
     decreases held(system.tanks, system.tanks.map(tank => tank.rim)) - water.poured
+    invariant water.system == system and water.full_tanks_are_level()
 
     if water.full_tank() is some(overflowing) { return Outcome { events, water, overflowing } }
     events.push(water.advance())
+  }
+}
+
+spec fn Water.full_tanks_are_level(self) -> Bool {
+  every a, first in @system.tanks {
+    every b, second in @system.tanks {
+      if @levels[a] == first.rim and @levels[b] == second.rim { first.rim == second.rim }
+    }
   }
 }
 
@@ -88,65 +123,89 @@ fn Water.lowest_reached_level(self) -> Height {
   lowest
 }
 
-// Returns the first height above `low` at which something changes: the rising water meets a rim, an
-// open outlet, or the level of the tanks that feed it.
-fn Water.next_stop(self, low: Height) -> Height {
-  proved require every index, level in @levels {
-    if @is_reached(index) { low <= level }
-  }
+fn Water.is_rising(self, index: Size, low: Height) -> Bool {
+  @is_reached(index) and @levels[index] == low
+}
 
+// Returns the first rim or open outlet that the water at `low` meets as it rises.
+fn Water.next_stop(self, low: Height) -> Stop {
+  proved require any index in 0..@levels.size { @is_rising(index, low) }
   proved require every index, tank in @system.tanks { @levels[index] < tank.rim }
-  claim result > low
+  claim result.level > low and is_mark(@system.tanks, result.level)
   claim every index, tank in @system.tanks {
-    if @is_reached(index) {
-      result <= tank.rim and (@levels[index] == low or result <= @levels[index])
-    } else if tank.open_feed() is some(pipe) and @is_reached(pipe.source) {
-      result <= pipe.outlet
+    if @is_rising(index, low) { result.level <= tank.rim }
+  }
+
+  claim every index, tank in @system.tanks {
+    if tank.open_feed() is some(pipe) and pipe.outlet > low {
+      if @is_rising(index, low) or @is_rising(pipe.source, low) { result.level <= pipe.outlet }
     }
   }
 
-  var stop = @system.tanks[0].rim
-  for index, tank in @system.tanks {
-    if @is_reached(index) {
-      stop = min(stop, if @levels[index] == low { tank.rim } else { @levels[index] })
-    } else if tank.open_feed() is some(pipe) and @is_reached(pipe.source) {
-      stop = min(stop, pipe.outlet)
+  var first: Stop? = none
+  for index in 0..@levels.size {
+    invariant every earlier in 0..index {
+      if @stop_at(earlier, low) is some(stop) { first is some(best) and best.level <= stop.level }
+    }
+
+    stop = @stop_at(index, low) else continue
+    if first is some(best) and best.level <= stop.level { continue }
+    first = stop
+  }
+
+  first else panic("a rising tank has a rim")
+}
+
+// Returns the next thing that the water rising from `low` could do to this tank.
+fn Water.stop_at(self, index: Size, low: Height) -> Stop? {
+  tank = @system.tanks[index]
+  if tank.open_feed() is some(pipe) and pipe.outlet > low {
+    if @is_rising(pipe.source, low) {
+      return Stop { tank: index, change: :starts_to_fill, level: pipe.outlet }
+    }
+
+    if @is_rising(index, low) and pipe.outlet < tank.rim {
+      return Stop { tank: index, change: :backs_up, level: pipe.outlet }
     }
   }
 
-  stop
+  if @is_rising(index, low) {
+    Stop { tank: index, change: :overflows, level: tank.rim }
+  } else {
+    none
+  }
 }
 
 // Pours in just enough water to bring about the next event.
 fn Water.advance(edit self) -> Event {
   proved require every index, tank in @system.tanks { @levels[index] < tank.rim }
-  claim @system == old @system
+  claim @system == old @system and @full_tanks_are_level()
   claim result.milliliters > 0 and @poured == old @poured + result.milliliters
 
   low = @lowest_reached_level()
-  level = @next_stop(low)
+  stop = @next_stop(low)
   var rising = List<Size>(), levels = copy @levels, milliliters = 0
   for index, tank in @system.tanks {
     invariant levels.size == @levels.size
     invariant every other in 0..levels.size {
-      is_raised = other < index and @is_reached(other) and @levels[other] == low
-      levels[other] == if is_raised { level } else { @levels[other] }
+      is_raised = other < index and @is_rising(other, low)
+      levels[other] == if is_raised { stop.level } else { @levels[other] }
     }
 
     invariant held(@system.tanks, levels) == @poured + milliliters
 
-    if @is_reached(index) and @levels[index] == low {
+    if @is_rising(index, low) {
       rising.push(index)
       spec before = levels
-      levels[index] = level
+      levels[index] = stop.level
       proof raising_one_tank(@system.tanks, before, levels, index)
-      milliliters += (level - low) * tank.width * front_to_back
+      milliliters += (stop.level - low) * tank.width * front_to_back
     }
   }
 
   @levels = levels
   @poured += milliliters
-  Event { rising, level, milliliters }
+  Event { rising, milliliters, stop }
 }
 
 proof fn raising_one_tank(tanks: [Tank], before: [Height], after: [Height], raised: Int) {

@@ -8,7 +8,13 @@ const top = Tank { width: 10, floor: 100, rim: 200 }
 
 test "a lone tank fills to its rim" {
   outcome = pour_until_overflow(System { tanks: [top] })
-  expect outcome.events == [Event { rising: [0], level: 200, milliliters: 45_000 }]
+  expect outcome.events == [
+    Event {
+      rising: [0],
+      milliliters: 45_000,
+      stop: Stop { tank: 0, change: :overflows, level: 200 },
+    },
+  ]
   expect outcome.overflowing == 0
 }
 
@@ -28,10 +34,26 @@ test "water rises past a plugged outlet" {
 test "a tank backs up, and then the two rise together to the next outlet" {
   outcome = pour_until_overflow(System { tanks: [top, fed(0, 150, 0, 50), fed(0, 120, 80, 160)] })
   expect outcome.events == [
-    Event { rising: [0], level: 120, milliliters: 9_000 },
-    Event { rising: [2], level: 120, milliliters: 36_000 },
-    Event { rising: [0, 2], level: 150, milliliters: 40_500 },
-    Event { rising: [1], level: 50, milliliters: 45_000 },
+    Event {
+      rising: [0],
+      milliliters: 9_000,
+      stop: Stop { tank: 2, change: :starts_to_fill, level: 120 },
+    },
+    Event {
+      rising: [2],
+      milliliters: 36_000,
+      stop: Stop { tank: 2, change: :backs_up, level: 120 },
+    },
+    Event {
+      rising: [0, 2],
+      milliliters: 40_500,
+      stop: Stop { tank: 1, change: :starts_to_fill, level: 150 },
+    },
+    Event {
+      rising: [1],
+      milliliters: 45_000,
+      stop: Stop { tank: 1, change: :overflows, level: 50 },
+    },
   ]
   expect outcome.water.poured == 130_500
   expect outcome.overflowing == 1
