@@ -1,3 +1,5 @@
+import random
+import ./model
 import ./plumbing { Pipe }
 
 fn fed(source: Size, outlet: Height, floor: Height, rim: Height, is_plugged: Bool = false) -> Tank {
@@ -63,4 +65,54 @@ test "the top tank overflows if the one that it feeds is taller" {
   outcome = pour_until_overflow(System { tanks: [top, fed(0, 120, 80, 210)] })
   expect outcome.water.levels == [200, 200]
   expect outcome.overflowing == 0
+}
+
+// Returns a legible system of up to 16 tanks, which needn't fit on a sheet.
+fn random_system(seed: Int) -> System {
+  var rng = random.new(seed)
+  var tanks: List<Tank> = [Tank { width: rng.between(1, 90), floor: 500, rim: 700 }]
+  for _ in 0..40 {
+    source = rng.below(tanks.size)
+    outlet = rng.between(tanks[source].floor + 1, tanks[source].rim - 1)
+    floor = max(outlet - rng.between(1, 150), 0)
+    tanks.push(Tank {
+      width: rng.between(1, 90),
+      floor,
+      rim: min(floor + rng.between(30, 300), 1000),
+      feed: Pipe { source, outlet, is_plugged: rng.below(5) == 0 },
+    })
+
+    if tanks.size > 16 or not is_legible(tanks) { _ = tanks.pop() }
+  }
+
+  System { tanks }
+}
+
+test "the events end where a centimeter at a time does, and fill tanks in the same order" (
+  seed: Int,
+) {
+  system = random_system(seed)
+  outcome = pour_until_overflow(system)
+  var wetting_order: List<Int> = [0]
+  for event in outcome.events {
+    if event.stop.change is :starts_to_fill { wetting_order.push(event.stop.tank) }
+  }
+
+  expect model.predict(system.tanks) == model.Prediction {
+    levels: outcome.water.levels.map(level => Int(level)),
+    milliliters: outcome.water.poured,
+    wetting_order,
+    overflowing: outcome.overflowing,
+  }
+}
+
+test "the random systems include large pools" {
+  var largest = 0
+  for seed in 0..50 {
+    for event in pour_until_overflow(random_system(seed)).events {
+      largest = max(largest, event.rising.size)
+    }
+  }
+
+  expect largest >= 4
 }

@@ -1,0 +1,54 @@
+// A slow model of the trickle, for tests to compare with. It shares no code with the solver: it
+// follows the water down from the top tank, and adds one centimeter at a time. It assumes that no
+// two outlets or rims are at one height.
+import ./plumbing { Tank }
+
+pub data Prediction {
+  levels: List<Int>,
+  milliliters: Int,
+  wetting_order: List<Int>,
+  overflowing: Int,
+}
+
+pub fn predict(tanks: [Tank]) -> Prediction {
+  var levels: List<Int> = tanks.map(tank => Int(tank.floor))
+  var milliliters = 0, wetting_order = List<Int>()
+  loop {
+    var pool = joined_to(tanks, levels, 0)
+    while drain_of(tanks, levels, pool) is some(lower) { pool = joined_to(tanks, levels, lower) }
+
+    for index in pool {
+      wetting_order.push_unique(index)
+      levels[index] += 1
+      milliliters += tanks[index].width * 45
+    }
+
+    if pool.first_where(index => levels[index] == tanks[index].rim) is some(overflowing) {
+      return Prediction { levels, milliliters, wetting_order, overflowing }
+    }
+  }
+}
+
+// Returns `top` and the tanks below it that have backed up to its level.
+fn joined_to(tanks: [Tank], levels: [Int], top: Int) -> List<Int> {
+  var pool: List<Int> = [top]
+  for index in top + 1..tanks.size {
+    if is_wet_from(tanks[index], levels, pool) and levels[index] == levels[top] { pool.push(index) }
+  }
+
+  pool
+}
+
+// Returns a tank that the pool can still drain into.
+fn drain_of(tanks: [Tank], levels: [Int], pool: [Int]) -> Int? {
+  for index, tank in tanks {
+    if is_wet_from(tank, levels, pool) and not pool.has(index) { return index }
+  }
+
+  none
+}
+
+fn is_wet_from(tank: Tank, levels: [Int], pool: [Int]) -> Bool {
+  pipe = tank.feed else return false
+  pool.has(pipe.source) and not pipe.is_plugged and levels[pipe.source] >= pipe.outlet
+}
