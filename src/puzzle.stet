@@ -1,0 +1,91 @@
+// Turns a number into a puzzle: grows layouts, plugs some pipes, and keeps the first that's worth
+// asking about.
+import random { Rng }
+import ./growth { TankCount, grow }
+import ./layout { Placed }
+import ./legibility { is_legible, min_gap }
+import ./plumbing { System }
+import ./water { Outcome, pour_until_overflow }
+
+pub type Number = Int where it >= 0, "can't be negative"
+
+pub type Puzzle {
+  pub readonly number: Number,
+  pub readonly layout: List<Placed>,
+  pub readonly outcome: Outcome,
+}
+  // The outcome is that of the tanks in the layout.
+  claim @outcome.water.system.tanks == @layout.map(placed => placed.tank)
+  claim is_legible(@outcome.water.system.tanks)
+  // The answer is the only tank at its rim, and no other is close.
+  claim @outcome.overflowing < @layout.size
+  claim every index, tank in @outcome.water.system.tanks {
+    level = @outcome.water.levels[index]
+    if index == @outcome.overflowing { level == tank.rim } else { level <= tank.rim - min_gap }
+  }
+
+// Growing a layout costs much more than solving it, so each gets several choices of plugs.
+const plug_choices_per_layout = 20
+
+pub fn make(number: Number, count: TankCount) -> Puzzle {
+  var rng = random.stream(number, count)
+  loop {
+    unplugged = grow(rng.next(), count) else continue
+    for _ in 0..plug_choices_per_layout {
+      puzzle = Puzzle.of(number, with_plugs(unplugged, edit rng)) else break
+      if puzzle.is_interesting(answer_without_plugs: solve(unplugged).overflowing) { return puzzle }
+    }
+  }
+}
+
+// Returns none if the layout has a tie, or heights that are too close to tell apart.
+pub fn Puzzle.of(number: Number, take layout: List<Placed>) -> Puzzle? {
+  if not is_legible(layout.map(placed => placed.tank)) { return none }
+  outcome = solve(layout)
+  Puzzle { number, layout, outcome }
+}
+
+fn solve(layout: [Placed]) -> Outcome {
+  pour_until_overflow(System { tanks: layout.map(placed => placed.tank) })
+}
+
+fn with_plugs(take layout: List<Placed>, edit rng: Rng) -> List<Placed> {
+  plug_count = if layout.size < 10 { 2 } else { 3 }
+  for index in rng.sample(List.filled_by(layout.size - 1, at => at + 1), plug_count) {
+    if edit layout[index].tank.feed is some(pipe) { pipe.is_plugged = true }
+  }
+
+  layout
+}
+
+fn Puzzle.is_interesting(self, answer_without_plugs: Size) -> Bool {
+  wet_count = 1 + @outcome.events.count(event => event.stop.change is :starts_to_fill)
+  2 * wet_count >= @layout.size
+    and @outcome.events.any(event => event.stop.change is :backs_up)
+    and @outcome.overflowing != answer_without_plugs
+    and @has_false_trail()
+}
+
+// Whether an open pipe leaves a wet tank, but never carries any water.
+fn Puzzle.has_false_trail(self) -> Bool {
+  for index, placed in @layout {
+    if placed.tank.open_feed() is some(pipe) and @is_wet(pipe.source) and not @is_wet(index) {
+      return true
+    }
+  }
+
+  false
+}
+
+pub fn Puzzle.is_wet(self, index: Size) -> Bool {
+  @outcome.water.levels[index] > @layout[index].tank.floor
+}
+
+// Tanks are lettered from left to right. Going from the top down would give the answer away, since
+// it's usually in the lower half.
+pub fn Puzzle.letter(self, index: Size) -> Char {
+  place = reading_place(@layout[index])
+  Char(u8('A' + @layout.count(other => reading_place(other) < place)))
+}
+
+fn reading_place(placed: Placed) -> (Int, Int) { (placed.middle(), -placed.tank.rim) }
