@@ -1,0 +1,39 @@
+// These tests run the real main on a simulated machine.
+import server/scenarios { CommandResult, read_file, run_command }
+
+fn with_tool(scene: fn()) { scenarios.run(main, autostart: false, scene) }
+
+test "prints the puzzle, or saves it" with scenarios {
+  expected = sheet.question(puzzle.make(7, 9))
+  with_tool(() => {
+    expect run_command("--number 7") == CommandResult { stdout: expected }
+    expect run_command("-n 7 -t 9 -o puzzle.svg") == CommandResult {}
+    expect read_file("puzzle.svg") == expected
+  })
+}
+
+test "a random puzzle can be made again from the number on its sheet" with scenarios {
+  with_tool(() => {
+    svg = run_command("--tanks 6").stdout
+    number = (svg.cut_text(">Puzzle ").1 else panic("no number")).cut(',').0
+    expect run_command("--tanks 6 --number {number}").stdout == svg
+  })
+}
+
+test "refuses a number or a count that's out of range" with scenarios {
+  arguments = each("--tanks 5", "--tanks 13", "--tanks many", "--number -1")
+  with_tool(() => {
+    result = run_command(arguments)
+    expect result.exit_code == 2 and result.stdout == ""
+    expect result.stderr.contains(arguments.cut(' ').0)
+  })
+}
+
+test "says so when it can't save" with scenarios {
+  with_tool(() => {
+    expect run_command("-o missing/puzzle.svg") == CommandResult {
+      exit_code: 1,
+      stderr: "barrels: \"missing/puzzle.svg\": no such file or folder\n",
+    }
+  })
+}

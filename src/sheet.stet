@@ -1,0 +1,38 @@
+// Lays out the printed pages. A page is 190 by 256 mm, so it fits both A4 and Letter at full size,
+// and one unit is 0.4 mm. The gap that `legibility` asks for depends on that scale.
+import markup
+import ./picture { ink }
+import ./puzzle { Puzzle }
+
+const title = "Which rain barrel fills first?"
+
+pub fn question(puzzle: Puzzle) -> Text {
+  below: Html = """
+    <g font-size="9">
+    <text x="18" y="543">Every tank starts empty. The rain is a slow trickle, and only the funnel catches it.</text>
+    <text x="18" y="558">The pipes are so thin that they hold no water. Water gets into a pipe at its lower edge.</text>
+    <text x="18" y="573">Each line on the wall is level, so use the lines to compare heights.</text>
+    {picture.plug("legend", 24, 587)}<text x="35" y="590">This is a plug. No water gets past it.</text>
+    </g>
+    <text x="18" y="622" font-size="13" font-weight="bold">The first tank to overflow is</text>
+    <line x1="218" y1="624" x2="278" y2="624" stroke="{ink}"/>
+
+    """
+  page(puzzle, "Follow the water. Which tank overflows first?", picture.empty(puzzle), below)
+}
+
+fn page(puzzle: Puzzle, subtitle: Str, scene: Html, below: Html) -> Text {
+  svg: Html = """
+    <svg xmlns="http://www.w3.org/2000/svg" width="190mm" height="256mm" viewBox="0 0 475 640" font-family="Helvetica, Arial, sans-serif" fill="{ink}">
+    <title>{title}</title>
+    <rect width="475" height="640" fill="#fff"/>
+    <text x="18" y="22" font-size="19" font-weight="bold">{title}</text>
+    <text x="18" y="38" font-size="10">{subtitle}</text>
+    <text x="458" y="38" font-size="7.5" text-anchor="end">Puzzle {puzzle.number}, with {puzzle.layout.size} tanks</text>
+    <g transform="translate(18 108)">
+    {scene}</g>
+    {below}</svg>
+
+    """
+  svg.xml()
+}
