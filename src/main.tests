@@ -37,3 +37,22 @@ test "says so when it can't save" with scenarios {
     }
   })
 }
+
+test "saves the key to the same puzzle" with scenarios {
+  made = puzzle.make(7, 9)
+  with_tool(() => {
+    expect run_command("-n 7 --key key.svg") == CommandResult { stdout: sheet.question(made) }
+    expect read_file("key.svg") == sheet.key(made)
+  })
+}
+
+test "the key never replaces the puzzle" with scenarios {
+  with_tool(() => {
+    expect run_command("-n 7 --out a.svg --key ./a.svg") == CommandResult {
+      exit_code: 1,
+      stderr: "barrels: --key and --out are the same file, so the key wasn't saved\n",
+    }
+
+    expect read_file("a.svg") == sheet.question(puzzle.make(7, 9))
+  })
+}

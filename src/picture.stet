@@ -3,14 +3,23 @@
 import markup
 import ./growth { line_spacing }
 import ./layout { Placed, Point, bracket_height, pipe_bore, wall_height, wall_width }
+import ./plumbing { Pipe }
 import ./puzzle { Puzzle }
 
 pub const ink = "#23303d"
 const water_blue = "#3d9be0"
+const pool_blue = "#8ccaf5"
+const highlight = "#ffd54a"
 
 // Returns the system before any water has run into it.
 pub fn empty(puzzle: Puzzle) -> Html {
   "{wall()}{tanks(puzzle)}{pipes(puzzle)}{plugs(puzzle)}{rain(puzzle.layout[0])}{letters(puzzle)}"
+}
+
+// Returns the system at the moment of the first overflow.
+pub fn filled(puzzle: Puzzle) -> Html {
+  plumbing: Html = "{tanks(puzzle)}{pipes(puzzle)}{water(puzzle)}{plugs(puzzle)}"
+  "{wall()}{plumbing}{rain(puzzle.layout[0])}{overflow(puzzle)}{letters(puzzle)}{widths(puzzle)}"
 }
 
 // Converts a height to SVG's y, which runs downward.
@@ -162,7 +171,7 @@ fn rain(top: Placed) -> Html {
 fn letters(puzzle: Puzzle) -> Html {
   var parts = List<Html>()
   for index, placed in puzzle.layout {
-    y = y_of((placed.tank.floor + placed.tank.rim) / 2)
+    y = middle_y(placed)
     parts.push("""
       <text class="letter" x="{placed.middle()}" y="{y + 6}" font-size="17" font-weight="bold" text-anchor="middle">{puzzle.letter(index)}</text>
 
@@ -170,4 +179,83 @@ fn letters(puzzle: Puzzle) -> Html {
   }
 
   Html.join(parts)
+}
+
+fn middle_y(placed: Placed) -> Int { y_of((placed.tank.floor + placed.tank.rim) / 2) }
+
+// With the widths, a reader can check the amounts.
+fn widths(puzzle: Puzzle) -> Html {
+  var parts = List<Html>()
+  for index, placed in puzzle.layout {
+    if not puzzle.is_wet(index) { continue }
+    parts.push("""
+      <text x="{placed.middle()}" y="{y_of(placed.tank.floor) - 3}" font-size="6" text-anchor="middle">{placed.tank.width} cm wide</text>
+
+      """)
+  }
+
+  Html.join(parts)
+}
+
+fn water(puzzle: Puzzle) -> Html {
+  levels = puzzle.outcome.water.levels
+  var parts = List<Html>()
+  for index, placed in puzzle.layout {
+    if puzzle.is_wet(index) { parts.push(pool(placed, levels[index])) }
+    if placed.tank.feed is some(pipe) {
+      parts.push(water_in_pipe(placed, pipe, levels[pipe.source], levels[index]))
+    } else {
+      x = rain_x(placed)
+      parts.push(stream([Point { x, y: wall_height }], levels[index]))
+    }
+  }
+
+  Html.join(parts)
+}
+
+fn pool(placed: Placed, level: Int) -> Html {
+  y = y_of(level)
+  """
+    <rect class="pool" x="{placed.left}" y="{y}" width="{placed.tank.width}" height="{level - placed.tank.floor}" fill="{pool_blue}"/>
+    <line x1="{placed.left}" y1="{y}" x2="{placed.right()}" y2="{y}" stroke="#1565a8"/>
+
+    """
+}
+
+// `upper` and `lower` are the levels in the tanks at the pipe's two ends.
+fn water_in_pipe(placed: Placed, pipe: Pipe, upper: Int, lower: Int) -> Html {
+  if upper < pipe.outlet { return "" }
+  if pipe.is_plugged {
+    return line_along([placed.route[0], plug_position(placed)], pool_blue, pipe_bore)
+  }
+
+  // A trickle runs along the bottom of the pipe, until it meets the water that stands in it.
+  trickle = placed.route.map(point => Point { x: point.x, y: point.y - 2 })
+  "{stream(trickle, lower)}{line_along(part_below(placed.route, lower), pool_blue, pipe_bore)}"
+}
+
+// Draws a thin stream along `route`, and from its end down to `level` if that's lower.
+fn stream(route: [Point], level: Int) -> Html {
+  end = route[route.size - 1]
+  line_along(route + [Point { x: end.x, y: min(end.y, level) }], water_blue, 2)
+}
+
+// Returns the part of a downhill route that's under `level`.
+fn part_below(route: [Point], level: Int) -> List<Point> {
+  first = route.find_where(point => point.y < level) else return []
+  if first == 0 { return route }
+  [Point { x: route[first].x, y: level }] + route[first..]
+}
+
+// Rings the letter of the tank that overflows, and spills water over its sides.
+fn overflow(puzzle: Puzzle) -> Html {
+  placed = puzzle.layout[puzzle.outcome.overflowing]
+  rim = y_of(placed.tank.rim)
+  """
+    <circle class="answer" cx="{placed.middle()}" cy="{middle_y(placed)}" r="12" fill="{highlight}" stroke="{ink}" stroke-width="1.5"/>
+    <g fill="none" stroke="{water_blue}" stroke-width="2.5" stroke-linecap="round">
+    <path transform="translate({placed.left} {rim})" d="M3 0Q-6 -5 -6 7m0 5v2"/>
+    <path transform="translate({placed.right()} {rim})" d="M-3 0Q6 -5 6 7m0 5v2"/></g>
+
+    """
 }

@@ -81,11 +81,14 @@ pub fn Puzzle.is_wet(self, index: Size) -> Bool {
   @outcome.water.levels[index] > @layout[index].tank.floor
 }
 
+// There's no I, which looks like a tank's side and reads badly in the key.
+const letters = "ABCDEFGHJKLM"
+
 // Tanks are lettered from left to right. Going from the top down would give the answer away, since
 // it's usually in the lower half.
 pub fn Puzzle.letter(self, index: Size) -> Char {
   place = reading_place(@layout[index])
-  Char(u8('A' + @layout.count(other => reading_place(other) < place)))
+  Char(letters[@layout.count(other => reading_place(other) < place)])
 }
 
 fn reading_place(placed: Placed) -> (Int, Int) { (placed.middle(), -placed.tank.rim) }

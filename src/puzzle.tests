@@ -27,7 +27,7 @@ test "a puzzle's answer is the model's, and depends on its plugs" (
 
 test "each tank has its own letter" {
   puzzle = make(1, 12)
-  expect List.filled_by(12, index => puzzle.letter(index)).sorted() == "ABCDEFGHIJKL".char_list()
+  expect List.filled_by(12, index => puzzle.letter(index)).sorted() == "ABCDEFGHJKLM".char_list()
 }
 
 test "always guessing one letter doesn't pay" {

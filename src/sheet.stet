@@ -1,8 +1,11 @@
 // Lays out the printed pages. A page is 190 by 256 mm, so it fits both A4 and Letter at full size,
 // and one unit is 0.4 mm. The gap that `legibility` asks for depends on that scale.
 import markup
+import ./liters
 import ./picture { ink }
+import ./plumbing { front_to_back }
 import ./puzzle { Puzzle }
+import ./story
 
 const title = "Which rain barrel fills first?"
 
@@ -19,6 +22,38 @@ pub fn question(puzzle: Puzzle) -> Text {
 
     """
   page(puzzle, "Follow the water. Which tank overflows first?", picture.empty(puzzle), below)
+}
+
+pub fn key(puzzle: Puzzle) -> Text {
+  below: Html = """
+    <g font-size="7.5">
+    <text x="18" y="533" font-weight="bold">What happens, and the rain so far</text>
+    {steps(puzzle)}<text x="18" y="622"><tspan font-weight="bold">Held:</tspan> {story.water_held(puzzle)} L</text>
+    <text x="18" y="632"><tspan font-weight="bold">Poured in:</tspan> {liters.text(puzzle.outcome.water.poured)} L</text>
+    <text x="458" y="632" text-anchor="end">Heights are in cm. Every tank is {front_to_back} cm from front to back.</text>
+    </g>
+
+    """
+  answer = puzzle.letter(puzzle.outcome.overflowing)
+  page(puzzle, "Key: tank {answer} overflows first.", picture.filled(puzzle), below)
+}
+
+// Lists the steps in two columns. There's room for 16. Each wet tank adds at most two, and at most
+// 8 tanks are wet, since the largest puzzle has three plugs and a false trail.
+fn steps(puzzle: Puzzle) -> Html {
+  told = story.steps(puzzle)
+  rows = told.size.ceil_div(2)
+  spacing = min(72 / rows, 13)
+  var parts = List<Html>()
+  for index, step in told {
+    (x, y) = (18 + 228 * (index / rows), 546 + spacing * (index % rows))
+    parts.push("""
+      <text x="{x}" y="{y}">{index + 1}. {step.sentence} <tspan fill="#1565a8">({step.poured} L)</tspan></text>
+
+      """)
+  }
+
+  Html.join(parts)
 }
 
 fn page(puzzle: Puzzle, subtitle: Str, scene: Html, below: Html) -> Text {
