@@ -1,5 +1,6 @@
 import ./layout { Placed }
 import ./plumbing { Height, Pipe, Tank }
+import ./puzzle { make }
 
 // B catches the rain. It drains into C on its right, and from higher up into A on its left.
 fn example(rim_of_c: Height) -> Puzzle {
@@ -28,4 +29,12 @@ test "says which of the joined tanks overflows, and leaves out a dry one" {
   expect steps(example(140)).last()
     == Step { sentence: "B, C rise, and C overflows.", poured: "85½" }
   expect water_held(example(140)) == "B 18 + C 67½ = 85½"
+}
+
+// A teacher may come back for the key to a sheet that was printed long ago. So if this fails, a
+// change to the generator has given every puzzle number a new meaning.
+test "a puzzle number keeps its meaning" {
+  expect water_held(make(1, 6)) == "B 108 + D 81 + E 337½ = 526½"
+  expect water_held(make(1, 9)) == "C 29¼ + D 189 + F 189 + G 204¾ + H 189 = 801"
+  expect water_held(make(1, 12)) == "D 112½ + G 99 + H 20¼ + J 36 + K 54 + M 108 = 429¾"
 }
