@@ -17,3 +17,13 @@
 5. No two outlets or rims are too close in height to tell apart on paper.
 6. The picture shows the system that the key solves, with nothing crossed or hidden.
 7. The same puzzle number and tank count always give the same puzzle and key.
+
+## Other rules
+- A puzzle has two plugs, or three if it has ten tanks or more.
+- Pulling out all of the plugs would change the answer.
+- At least half of the tanks get wet, and at least one backs up.
+- There's always a false trail: an open pipe out of a wet tank that never carries water.
+- Every tank's floor is lower than that of the tank that feeds it, but its rim may be higher.
+- Tanks are lettered from left to right, with no I.
+- A random puzzle's number is under a million, but any number from 0 to 2^63 - 1 may be asked for.
+- The puzzle is written before the key. If both name one file, the puzzle stays, and the run fails.
