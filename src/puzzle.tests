@@ -1,3 +1,4 @@
+import fnv
 import ./model
 import ./plumbing { Height, Pipe, Tank }
 
@@ -53,4 +54,51 @@ test "a tie or a near tie is discarded" {
   expect Puzzle.of(1, fork(150, each(141, 150, 159))) is none
   expect Puzzle.of(1, fork(150, 160))?.outcome.overflowing == 1
   expect Puzzle.of(1, fork(150, 140))?.outcome.overflowing == 2
+}
+
+// Lists all that makes one puzzle differ from another, with a line for each tank, wet or dry.
+fn described(puzzle: Puzzle) -> Text {
+  var lines = List<Text>()
+  for index, placed in puzzle.layout {
+    Tank { width, floor, rim, feed } = placed.tank
+    var line = "{puzzle.letter(index)} at {placed.left}, {width} wide, {floor} to {rim}"
+    if feed is some(pipe) {
+      line.add(if pipe.is_plugged { ", plugged" } else { ", open" })
+      line.add(" from {puzzle.letter(pipe.source)} at {pipe.outlet} by")
+      for point in placed.route { line.add(" {point.x},{point.y}") }
+    }
+
+    lines.push(line)
+  }
+
+  lines.join("\n")
+}
+
+// A teacher may come back for the key to a sheet that was printed long ago. So if either of the
+// next two tests fails, mend the generator, and not the test.
+test "a puzzle number keeps every tank, pipe, plug and letter" {
+  expect described(make(1, 6)) == """
+    B at 66, 80 wide, 280 to 380
+    D at 143, 60 wide, 140 to 260, open from B at 310 by 146,313 193,313 193,264
+    E at 245, 75 wide, 70 to 170, open from D at 150 by 203,153 245,153
+    F at 371, 60 wide, 40 to 140, plugged from E at 110 by 320,113 371,113
+    C at 122, 65 wide, 30 to 120, plugged from E at 90 by 245,93 187,93
+    A at 8, 70 wide, 120 to 240, open from D at 180 by 143,183 99,183 99,163 78,163
+    """
+}
+
+// Returns a checksum of the first puzzles of this size, and of some with long numbers.
+fn fingerprint(count: TankCount) -> u32 {
+  numbers = List.filled_by(30, at => at) + [999_999, 1 << 32, Int.max_value()]
+  fnv.hash_32(numbers.map(number => described(make(number, count))).join("\n\n"))
+}
+
+test fingerprint {
+  6  => 2592513174
+  7  => 3744078646
+  8  => 3337674044
+  9  => 2203062941
+  10 => 3429391667
+  11 => 3970364411
+  12 => 568813366
 }
