@@ -26,4 +26,5 @@
 - Every tank's floor is lower than that of the tank that feeds it, but its rim may be higher.
 - Tanks are lettered from left to right, with no I.
 - A random puzzle's number is under a million, but any number from 0 to 2^63 - 1 may be asked for.
-- The puzzle is written before the key. If both name one file, the puzzle stays, and the run fails.
+- The puzzle is written before the key. If both go to one file, the puzzle stays, and the run fails.
+  That's so by any name, link or redirection, and for one pipe or device too.

@@ -22,16 +22,25 @@ const random_numbers = 1_000_000
 type SameFile {}
 
 SameFile is Shown {
-  fn text(self) -> LogLine { "--key and --out are the same file, so the key wasn't saved" }
+  fn text(self) -> LogLine { "--key names the puzzle's own file, so the key wasn't saved" }
 }
 
 fn write_sheets(made: puzzle.Puzzle, out: Path?, key: Path?) {
+  // A save replaces its file, which parts it from a stream that was redirected there. So the names
+  // are compared before it. If one can't be looked up, its own write will say why.
+  was_same = is_one_file(out, key) catch _ { false }
   io.save_or_print(out, add => add(sheet.question(made)))
   key_path = key else return
 
-  // This comes after the save, since two names can't be compared until the file exists.
-  if out is some(out_path) and io.is_same_file(out_path, key_path) { fail SameFile {} }
+  // They're compared again, since two names of a new file can't be compared until it exists.
+  if was_same or is_one_file(out, key) { fail SameFile {} }
   io.save_or_print(key_path, add => add(sheet.key(made)))
+}
+
+// Whether the key would go where the puzzle does, which is standard output if there's no `out`.
+fn is_one_file(out: Path?, key: Path?) -> Bool {
+  key_path = key else return false
+  io.is_same_file(out else "/dev/stdout", key_path)
 }
 
 fn main() -> u8 {

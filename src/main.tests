@@ -50,9 +50,19 @@ test "the key never replaces the puzzle" with scenarios {
   with_tool(() => {
     expect run_command("-n 7 --out a.svg --key ./a.svg") == CommandResult {
       exit_code: 1,
-      stderr: "barrels: --key and --out are the same file, so the key wasn't saved\n",
+      stderr: "barrels: --key names the puzzle's own file, so the key wasn't saved\n",
     }
 
     expect read_file("a.svg") == sheet.question(puzzle.make(7, 9))
+  })
+}
+
+test "the puzzle stays if its key can't be saved" with scenarios {
+  with_tool(() => {
+    expect run_command("-n 7 --key missing/key.svg") == CommandResult {
+      exit_code: 1,
+      stdout: sheet.question(puzzle.make(7, 9)),
+      stderr: "barrels: \"missing/key.svg\": no such file or folder\n",
+    }
   })
 }
