@@ -2,6 +2,7 @@
 //
 // A trickle has time to settle, so it always ends up on the lowest surface that it can reach. If
 // several tanks have that level, they're joined by flooded pipes, and rise together.
+import ./account { is_true_account, is_true_of, levels_after, one_more_event }
 import ./legibility { is_legible, min_gap }
 import ./plumbing { Height, System, Tank, front_to_back }
 
@@ -54,12 +55,19 @@ spec fn is_mark(tanks: [Tank], height: Int) -> Bool {
 
 spec fn held_in(tank: Tank, level: Int) -> Int { (level - tank.floor) * tank.width * front_to_back }
 
-spec fn held(tanks: [Tank], levels: [Height]) -> Int {
+pub spec fn held(tanks: [Tank], levels: [Height]) -> Int {
   range_list(0, tanks.size).sum(index => held_in(tanks[index], levels[index]))
 }
 
 // `water` is the state at the moment that the tank `overflowing` reaches its rim.
-pub data Outcome { events: List<Event>, water: Water, overflowing: Size }
+pub type Outcome {
+  pub readonly events: List<Event>,
+  pub readonly water: Water,
+  pub readonly overflowing: Size,
+}
+  // The events say what happened, and lead from empty tanks to the final levels.
+  claim is_true_account(@water.system.tanks, @events)
+  claim @water.levels == levels_after(@water.system.tanks, @events)
 
 pub fn pour_until_overflow(system: System) -> Outcome {
   claim terminates
@@ -75,26 +83,59 @@ pub fn pour_until_overflow(system: System) -> Outcome {
     }
   }
 
+  // The last event is the answer's overflow, and no other event is called one.
+  claim if is_legible(system.tanks) {
+    result.events.last() is some(last)
+      and last.stop.change is :overflows
+      and last.stop.tank == result.overflowing
+  }
+
+  claim every at in 0..result.events.size - 1 { result.events[at].stop.change is not :overflows }
+
   var water = Water { system, levels: system.tanks.map(tank => tank.floor), poured: 0 }
   var events = List<Event>()
   loop {
     decreases held(system.tanks, system.tanks.map(tank => tank.rim)) - water.poured
-    invariant water.system == system and water.full_tanks_are_level()
+    invariant water.system == system
+    invariant water.levels == levels_after(system.tanks, events)
+    invariant is_true_account(system.tanks, events)
+    invariant events.sum(event => event.milliliters) == water.poured
+    invariant every at in 0..events.size - 1 { events[at].stop.change is not :overflows }
+    invariant if events.last() is some(last) {
+      water.has_stopped_at(last.stop)
+    } else {
+      every index, tank in system.tanks { water.levels[index] < tank.rim }
+    }
 
     if water.full_tank() is some(overflowing) { return Outcome { events, water, overflowing } }
-    events.push(water.advance())
+    event = water.advance()
+    prove water.levels == levels_after(system.tanks, events + [event])
+    proof one_more_event(system.tanks, events, event)
+    events.push(event)
   }
 }
 
-spec fn Water.full_tanks_are_level(self) -> Bool {
-  every a, first in @system.tanks {
-    every b, second in @system.tanks {
-      if @levels[a] == first.rim and @levels[b] == second.rim { first.rim == second.rim }
-    }
+// Whether the water stands where `stop` leaves it: only a tank with its rim at that height is full.
+spec fn Water.has_stopped_at(self, stop: Stop) -> Bool {
+  tank = @system.tanks.get(stop.tank) else return false
+  is_there = if stop.change is :overflows {
+    stop.level == tank.rim and @levels[stop.tank] == tank.rim
+  } else {
+    tank.feed?.outlet == stop.level
+  }
+
+  is_there and every index, other in @system.tanks {
+    @levels[index] < other.rim or other.rim == stop.level
   }
 }
 
 fn Water.full_tank(self) -> Size? {
+  claim if result is some(full) {
+    full < @levels.size and @levels[full] == @system.tanks[full].rim
+  } else {
+    every index, tank in @system.tanks { @levels[index] < tank.rim }
+  }
+
   for index, tank in @system.tanks {
     if @levels[index] == tank.rim { return index }
   }
@@ -132,6 +173,7 @@ fn Water.next_stop(self, low: Height) -> Stop {
   proved require any index in 0..@levels.size { @is_rising(index, low) }
   proved require every index, tank in @system.tanks { @levels[index] < tank.rim }
   claim result.level > low and is_mark(@system.tanks, result.level)
+  claim result.tank < @levels.size and @stop_at(result.tank, low) == result
   claim every index, tank in @system.tanks {
     if @is_rising(index, low) { result.level <= tank.rim }
   }
@@ -158,6 +200,9 @@ fn Water.next_stop(self, low: Height) -> Stop {
 
 // Returns the next thing that the water rising from `low` could do to this tank.
 fn Water.stop_at(self, index: Size, low: Height) -> Stop? {
+  require index < @levels.size
+  claim never panics
+
   tank = @system.tanks[index]
   if tank.open_feed() is some(pipe) and pipe.outlet > low {
     if @is_rising(pipe.source, low) {
@@ -179,8 +224,12 @@ fn Water.stop_at(self, index: Size, low: Height) -> Stop? {
 // Pours in just enough water to bring about the next event.
 fn Water.advance(edit self) -> Event {
   proved require every index, tank in @system.tanks { @levels[index] < tank.rim }
-  claim @system == old @system and @full_tanks_are_level()
+  claim @system == old @system and @has_stopped_at(result.stop)
   claim result.milliliters > 0 and @poured == old @poured + result.milliliters
+  claim is_true_of(@system.tanks, old @levels, result)
+  claim every index, level in @levels {
+    level == if result.rising.has(index) { result.stop.level } else { (old @levels)[index] }
+  }
 
   low = @lowest_reached_level()
   stop = @next_stop(low)
@@ -193,6 +242,12 @@ fn Water.advance(edit self) -> Event {
     }
 
     invariant held(@system.tanks, levels) == @poured + milliliters
+    invariant every other in rising { other < index and @is_rising(other, low) }
+    invariant every other in 0..index {
+      if @is_rising(other, low) { rising.has(other) }
+    }
+
+    invariant every at in 1..rising.size { rising[at - 1] < rising[at] }
 
     if @is_rising(index, low) {
       rising.push(index)
