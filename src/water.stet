@@ -53,7 +53,9 @@ spec fn is_mark(tanks: [Tank], height: Int) -> Bool {
   }
 }
 
-spec fn held_in(tank: Tank, level: Int) -> Int { (level - tank.floor) * tank.width * front_to_back }
+pub spec fn held_in(tank: Tank, level: Int) -> Int {
+  (level - tank.floor) * tank.width * front_to_back
+}
 
 pub spec fn held(tanks: [Tank], levels: [Height]) -> Int {
   range_list(0, tanks.size).sum(index => held_in(tanks[index], levels[index]))
