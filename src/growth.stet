@@ -30,6 +30,8 @@ type Builder { rng: Rng, count: TankCount, layout: List<Placed> = [] }
 
 // Returns a layout with no plugs yet, or none if this try got stuck or left much of the wall bare.
 pub fn grow(seed: u64, count: TankCount) -> List<Placed>? {
+  claim if result is some(grown) { grown.size == count }
+
   var builder = Builder { rng: random.new(seed), count }
   builder.place_top_tank()
   for _ in 0..proposals_per_layout {
@@ -38,7 +40,7 @@ pub fn grow(seed: u64, count: TankCount) -> List<Placed>? {
   }
 
   var layout = take builder.layout
-  if layout.size < count or not fills_the_wall(layout) { return none }
+  if layout.size != count or not fills_the_wall(layout) { return none }
   center(edit layout)
   layout
 }

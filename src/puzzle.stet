@@ -17,6 +17,10 @@ pub type Puzzle {
   // The outcome is that of the tanks in the layout.
   claim @outcome.water.system.tanks == @layout.map(placed => placed.tank)
   claim is_legible(@outcome.water.system.tanks)
+  // The key's last step is the answer's overflow.
+  claim @outcome.events.last() is some(last)
+    and last.stop.change is :overflows
+    and last.stop.tank == @outcome.overflowing
   // The answer is the only tank at its rim, and no other is close.
   claim @outcome.overflowing < @layout.size
   claim every index, tank in @outcome.water.system.tanks {
@@ -24,10 +28,31 @@ pub type Puzzle {
     if index == @outcome.overflowing { level == tank.rim } else { level <= tank.rim - min_gap }
   }
 
+spec fn is_worth_asking(outcome: Outcome) -> Bool {
+  (tanks, levels) = (outcome.water.system.tanks, outcome.water.levels)
+  wet_count = range_list(0, tanks.size).count(index => levels[index] > tanks[index].floor)
+
+  // A false trail is an open pipe out of a wet tank, whose water never gets above the outlet, and
+  // never reaches the tank below.
+  has_false_trail = any index, tank in tanks {
+    tank.feed is some(pipe)
+      and not pipe.is_plugged
+      and tanks[pipe.source].floor < levels[pipe.source] <= pipe.outlet
+      and levels[index] == tank.floor
+  }
+
+  2 * wet_count >= tanks.size
+    and has_false_trail
+    and any event in outcome.events { event.stop.change is :backs_up }
+}
+
 // Growing a layout costs much more than solving it, so each gets several choices of plugs.
 const plug_choices_per_layout = 20
 
 pub fn make(number: Number, count: TankCount) -> Puzzle {
+  claim result.number == number and result.layout.size == count
+  claim is_worth_asking(result.outcome)
+
   var rng = random.stream(number, count)
   loop {
     unplugged = grow(rng.next(), count) else continue
@@ -40,6 +65,9 @@ pub fn make(number: Number, count: TankCount) -> Puzzle {
 
 // Returns none if the layout has a tie, or heights that are too close to tell apart.
 pub fn Puzzle.of(number: Number, take layout: List<Placed>) -> Puzzle? {
+  claim (result is not none) == is_legible((old layout).map(placed => placed.tank))
+  claim if result is some(puzzle) { puzzle.number == number and puzzle.layout == old layout }
+
   if not is_legible(layout.map(placed => placed.tank)) { return none }
   outcome = solve(layout)
   Puzzle { number, layout, outcome }
@@ -50,6 +78,8 @@ fn solve(layout: [Placed]) -> Outcome {
 }
 
 fn with_plugs(take layout: List<Placed>, edit rng: Rng) -> List<Placed> {
+  claim result.size == (old layout).size
+
   plug_count = if layout.size < 10 { 2 } else { 3 }
   for index in rng.sample(List.filled_by(layout.size - 1, at => at + 1), plug_count) {
     if edit layout[index].tank.feed is some(pipe) { pipe.is_plugged = true }
@@ -59,7 +89,13 @@ fn with_plugs(take layout: List<Placed>, edit rng: Rng) -> List<Placed> {
 }
 
 fn Puzzle.is_interesting(self, answer_without_plugs: Size) -> Bool {
-  wet_count = 1 + @outcome.events.count(event => event.stop.change is :starts_to_fill)
+  claim if result { is_worth_asking(@outcome) }
+
+  var wet_count = 0
+  for index in 0..@layout.size {
+    if @is_wet(index) { wet_count += 1 }
+  }
+
   2 * wet_count >= @layout.size
     and @outcome.events.any(event => event.stop.change is :backs_up)
     and @outcome.overflowing != answer_without_plugs

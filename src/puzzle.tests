@@ -26,6 +26,23 @@ test "a puzzle's answer is the model's, and depends on its plugs" (
   expect model.predict(tanks).overflowing != prediction.overflowing
 }
 
+test "by the model, a puzzle has a tank that backs up, and a false trail" (
+  number: Number,
+  count: TankCount,
+) {
+  tanks = make(number, count).layout.map(placed => placed.tank)
+  prediction = model.predict(tanks)
+  var has_backed_up = false, has_false_trail = false
+  for index, tank in tanks {
+    pipe = tank.feed else continue
+    if pipe.is_plugged or not prediction.wetting_order.has(pipe.source) { continue }
+    if prediction.levels[index] >= pipe.outlet { has_backed_up = true }
+    if prediction.levels[pipe.source] < pipe.outlet { has_false_trail = true }
+  }
+
+  expect has_backed_up and has_false_trail
+}
+
 test "each tank has its own letter" {
   puzzle = make(1, 12)
   expect List.filled_by(12, index => puzzle.letter(index)).sorted() == "ABCDEFGHJKLM".char_list()
