@@ -3,8 +3,8 @@
 import random { Rng }
 import ./growth { TankCount, grow }
 import ./layout { Placed }
-import ./legibility { is_legible, min_gap }
-import ./plumbing { System }
+import ./legibility { is_legible }
+import ./plumbing { System, Tank }
 import ./water { Outcome, pour_until_overflow }
 
 pub type Number = Int where it >= 0, "can't be negative"
@@ -17,6 +17,7 @@ pub type Puzzle {
   // The outcome is that of the tanks in the layout.
   claim @outcome.water.system.tanks == @layout.map(placed => placed.tank)
   claim is_legible(@outcome.water.system.tanks)
+  claim are_heights_apart(@outcome.water.system.tanks)
   // The key's last step is the answer's overflow.
   claim @outcome.events.last() is some(last)
     and last.stop.change is :overflows
@@ -25,8 +26,27 @@ pub type Puzzle {
   claim @outcome.overflowing < @layout.size
   claim every index, tank in @outcome.water.system.tanks {
     level = @outcome.water.levels[index]
-    if index == @outcome.overflowing { level == tank.rim } else { level <= tank.rim - min_gap }
+    if index == @outcome.overflowing { level == tank.rim } else { level <= tank.rim - four_mm }
   }
+
+// This many centimeters print as 4 mm. The claims have their own figure and their own rule, so that
+// a slip in `legibility` can't loosen them.
+const four_mm = 10
+
+// Whether any two rims or outlets, plugged or not, differ in height by 4 mm on paper.
+spec fn are_heights_apart(tanks: [Tank]) -> Bool {
+  every a, first in tanks {
+    every b, second in tanks {
+      (a == b or (first.rim - second.rim).abs() >= four_mm)
+        and if first.feed is some(pipe) {
+          (pipe.outlet - second.rim).abs() >= four_mm
+            and if a != b and second.feed is some(other) {
+              (pipe.outlet - other.outlet).abs() >= four_mm
+            }
+        }
+    }
+  }
+}
 
 spec fn is_worth_asking(outcome: Outcome) -> Bool {
   (tanks, levels) = (outcome.water.system.tanks, outcome.water.levels)
