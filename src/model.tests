@@ -3,16 +3,20 @@
 // two outlets or rims are at one height.
 import ./plumbing { Tank }
 
+// A spell during which the same tanks rise, and all the milliliters poured in by its end.
+pub data Stage { pool: List<Int>, poured: Int }
+
 pub data Prediction {
   levels: List<Int>,
   milliliters: Int,
   wetting_order: List<Int>,
+  stages: List<Stage>,
   overflowing: Int,
 }
 
 pub fn predict(tanks: [Tank]) -> Prediction {
   var levels: List<Int> = tanks.map(tank => Int(tank.floor))
-  var milliliters = 0, wetting_order = List<Int>()
+  var milliliters = 0, wetting_order = List<Int>(), stages = List<Stage>()
   loop {
     var pool = joined_to(tanks, levels, 0)
     while drain_of(tanks, levels, pool) is some(lower) { pool = joined_to(tanks, levels, lower) }
@@ -23,8 +27,11 @@ pub fn predict(tanks: [Tank]) -> Prediction {
       milliliters += tanks[index].width * 45
     }
 
+    if stages.last()?.pool == pool { _ = stages.pop() }
+    stages.push(Stage { pool, poured: milliliters })
+
     if pool.first_where(index => levels[index] == tanks[index].rim) is some(overflowing) {
-      return Prediction { levels, milliliters, wetting_order, overflowing }
+      return Prediction { levels, milliliters, wetting_order, stages, overflowing }
     }
   }
 }

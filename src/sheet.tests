@@ -139,6 +139,67 @@ test "the key has the answer and the levels for the question's picture" (
   expect elements(asked, "pool").is_empty() and elements(asked, "answer").is_empty()
 }
 
+// Returns the words of each text on the sheet, in the order that they're written.
+fn texts(svg: Str) -> List<Text> {
+  svg.lines().filter_map(line => line.cut_text("<text").1).map(rest => {
+    rest.split('<').map(part => "{part.cut('>').1 else ""}").join("")
+  })
+}
+
+// Widths and heights are such that a puzzle's amounts all come to whole quarters of a liter.
+fn in_quarters(milliliters: Int) -> Text {
+  expect milliliters >= 1000 and milliliters % 250 == 0
+  "{milliliters / 1000}{["", "¼", "½", "¾"][milliliters % 1000 / 250]}"
+}
+
+// Says what ends the stage `at`, going by which tanks rise in the next one.
+fn sentence_for(tanks: [Tank], letters: [Text], prediction: model.Prediction, at: Int) -> Text {
+  pool = prediction.stages[at].pool
+  names = pool.map(index => letters[index]).sorted().join(", ")
+  is_one = pool.size == 1
+  next = prediction.stages.get(at + 1) else {
+    if is_one { return "{names} fills and overflows." }
+    return "{names} rise, and {letters[prediction.overflowing]} overflows."
+  }
+
+  if not next.pool.has(pool[0]) {
+    verbs = if is_one { "rises and drains" } else { "rise and drain" }
+    return "{names} {verbs} into {letters[next.pool[0]]}."
+  }
+
+  feed = tanks[pool[0]].feed else panic("the top tank can't back up")
+  verbs = if is_one { "backs up and joins" } else { "back up and join" }
+  "{names} {verbs} {letters[feed.source]}."
+}
+
+test "the key's steps and liters are those of the question's picture" (
+  number: Number,
+  count: TankCount,
+) {
+  made = make(number, count)
+  asked = question(made)
+  tanks = tanks_as_drawn(asked)
+  letters = vessels(asked).map(vessel => letter_in(asked, vessel))
+  prediction = model.predict(tanks)
+
+  var expected: List<Text> = ["What happens, and the rain so far"]
+  for at, stage in prediction.stages {
+    sentence = sentence_for(tanks, letters, prediction, at)
+    expected.push("{at + 1}. {sentence} ({in_quarters(stage.poured)} L)")
+  }
+
+  terms = prediction.wetting_order.map(index => {
+    depth = prediction.levels[index] - tanks[index].floor
+    "{letters[index]} {in_quarters(depth * tanks[index].width * 45)}"
+  })
+
+  total = in_quarters(prediction.milliliters)
+  expected.push("Held: {terms.sorted().join(" + ")} = {total} L")
+  expected.push("Poured in: {total} L")
+  expected.push("Heights are in cm. Every tank is 45 cm from front to back.")
+  expect texts(key(made)).last_items(expected.size) == expected
+}
+
 test "outlets and rims are at least 4 mm apart on paper" (number: Number, count: TankCount) {
   svg = question(make(number, count))
   expect svg.contains(`width="190mm" height="256mm" viewBox="0 0 475 640"`)

@@ -93,8 +93,10 @@ test "the events end where a centimeter at a time does, and fill tanks in the sa
 ) {
   system = random_system(seed)
   outcome = pour_until_overflow(system)
-  var wetting_order: List<Int> = [0]
+  var wetting_order: List<Int> = [0], stages = List<model.Stage>(), poured = 0
   for event in outcome.events {
+    poured += event.milliliters
+    stages.push(model.Stage { pool: event.rising.map(index => Int(index)), poured })
     if event.stop.change is :starts_to_fill { wetting_order.push(event.stop.tank) }
   }
 
@@ -102,6 +104,7 @@ test "the events end where a centimeter at a time does, and fill tanks in the sa
     levels: outcome.water.levels.map(level => Int(level)),
     milliliters: outcome.water.poured,
     wetting_order,
+    stages,
     overflowing: outcome.overflowing,
   }
 }
