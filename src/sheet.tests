@@ -93,6 +93,23 @@ test "the key's steps and liters are those of the question's picture" (
   expect texts(key(made)).last_items(expected.size) == expected
 }
 
+test "both sheets say which puzzle they are, and the question's words give nothing away" {
+  made = make(4_071, 11)
+  for svg in [question(made), key(made)] { expect texts(svg).has("Puzzle 4071, with 11 tanks") }
+
+  words = texts(question(made)).filter(text => text.contains(" "))
+  expect words == [
+    "Which rain barrel fills first?",
+    "Follow the water. Which tank overflows first?",
+    "Puzzle 4071, with 11 tanks",
+    "Every tank starts empty. The rain is a slow trickle, and only the funnel catches it.",
+    "The pipes are so thin that they hold no water. Water gets into a pipe at its lower edge.",
+    "Each line on the wall is level, so use the lines to compare heights.",
+    "This is a plug. No water gets past it.",
+    "The first tank to overflow is",
+  ]
+}
+
 test "outlets and rims are at least 4 mm apart on paper" (number: Number, count: TankCount) {
   svg = question(make(number, count))
   expect svg.contains(`width="190mm" height="256mm" viewBox="0 0 475 640"`)
