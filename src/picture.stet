@@ -18,8 +18,10 @@ pub fn empty(puzzle: Puzzle) -> Html {
 
 // Returns the system at the moment of the first overflow.
 pub fn filled(puzzle: Puzzle) -> Html {
-  plumbing: Html = "{tanks(puzzle)}{pipes(puzzle)}{water(puzzle)}{plugs(puzzle)}"
-  "{wall()}{plumbing}{rain(puzzle.layout[0])}{overflow(puzzle)}{letters(puzzle)}{widths(puzzle)}"
+  plumbing: Html = "{tanks(puzzle)}{pipes(puzzle)}{water(puzzle)}{rain(puzzle.layout[0])}"
+
+  // The plugs come after the overflow, which may spill across one.
+  "{wall()}{plumbing}{overflow(puzzle)}{plugs(puzzle)}{letters(puzzle)}{widths(puzzle)}"
 }
 
 // Converts a height to SVG's y, which runs downward.

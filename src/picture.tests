@@ -1,8 +1,12 @@
 // These tests check what a reader sees in the picture on each sheet.
 import ./growth { TankCount }
 import ./model
+import ./paint { Frame, Look, Painting, look_of, paint }
 import ./puzzle { Number, make }
-import ./reader { attribute, between, letter_in, spot_at, tanks_as_drawn, vessels }
+import ./reader {
+  Spot, attribute, between, letter_in, plug_spots, polylines, spot_at, tanks_as_drawn, trace_line,
+  vessels,
+}
 import ./sheet
 
 fn lines_with(svg: Str, part: Str) -> List<Text> {
@@ -65,5 +69,98 @@ test "every floor, rim and outlet is on one of the wall's lines" (
 ) {
   for tank in tanks_as_drawn(sheet.question(make(number, count))) {
     expect tank.floor % 10 == 0 and tank.rim % 10 == 0 and (tank.feed?.outlet else 0) % 10 == 0
+  }
+}
+
+// Returns how the sheet looks at `spot`, or a little to the right of it and above.
+fn look(painting: Painting, spot: Spot, right: F64 = 0.0, up: F64 = 0.0) -> Look {
+  (x, y) = painting.scene
+  painting.look_at((x + F64(spot.0) + right, y + 400.0 - F64(spot.1) - up))
+}
+
+fn is_within(a: Spot, b: Spot, reach: Int) -> Bool {
+  (a.0 - b.0).abs() <= reach and (a.1 - b.1).abs() <= reach
+}
+
+fn both_sheets(number: Number, count: TankCount) -> List<Text> {
+  made = make(number, count)
+  [sheet.question(made), sheet.key(made)]
+}
+
+fn expect_plugs_in_view(number: Number, count: TankCount) {
+  for svg in both_sheets(number, count) {
+    painting = paint(svg)
+    expect plug_spots(svg).size == if count < 10 { 2 } else { 3 }
+    for plug in plug_spots(svg) {
+      expect look(painting, plug) == :white
+      for along in -5..=5 {
+        for side in [-5.0, 5.0] {
+          expect look(painting, plug, side, F64(along)) == :red
+          expect look(painting, plug, F64(along), side) == :red
+        }
+      }
+    }
+  }
+}
+
+test "every plug is in full view, with its cross" (number: Number, count: TankCount) {
+  expect_plugs_in_view(number, count)
+}
+
+test "the overflow doesn't cover a plug that's just below the rim" {
+  expect_plugs_in_view(1_001_368_525, 11)
+}
+
+test "the question's pipes are in full view, and open from end to end" (
+  number: Number,
+  count: TankCount,
+) {
+  svg = sheet.question(make(number, count))
+  painting = paint(svg)
+  all_plugs = plug_spots(svg)
+  for line in polylines(svg, "pipe") {
+    spots = trace_line(line)
+    for at, spot in spots {
+      if all_plugs.any(plug => is_within(plug, spot, 6)) { continue }
+      expect look(painting, spot) == :white
+      if at == 0 or line[1..line.size - 1].any(bend => is_within(bend, spot, 4)) { continue }
+
+      // The bore ends 3 from the center, which is where the outlet is taken to be.
+      (right, up) = if spots[at - 1].1 == spot.1 { (0.0, 1.0) } else { (1.0, 0.0) }
+      for side in [-1.0, 1.0] {
+        expect look(painting, spot, 2.9 * side * right, 2.9 * side * up) == :white
+        expect look(painting, spot, 3.1 * side * right, 3.1 * side * up) == :dark
+      }
+    }
+  }
+}
+
+test "the question's tanks are in full view, and only open where a pipe joins them" (
+  number: Number,
+  count: TankCount,
+) {
+  svg = sheet.question(make(number, count))
+  painting = paint(svg)
+  mouths = polylines(svg, "pipe").flat_map(line => [line[0], line[line.size - 1]])
+  for line in polylines(svg, "tank") {
+    for spot in trace_line(line) {
+      is_mouth = mouths.any(mouth => is_within(mouth, spot, 3))
+      expect look(painting, spot) == if is_mouth { :white } else { :dark }
+    }
+  }
+}
+
+test "all is on the page, and no text is covered or faint" (number: Number, count: TankCount) {
+  for svg in both_sheets(number, count) {
+    coats = paint(svg).coats
+    for at, coat in coats {
+      Frame { left, top, right, bottom } = coat.frame
+      expect 0.0 <= left and right <= 475.0 and 0.0 <= top and bottom <= 640.0
+      if coat.words.is_empty() { continue }
+      expect look_of(coat.color) == :dark
+      if coats[at + 1..].any(later => later.frame.overlaps(coat.frame)) {
+        panic("something covers {coat.words}")
+      }
+    }
   }
 }

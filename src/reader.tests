@@ -49,6 +49,10 @@ pub fn vessels(svg: Str) -> List<Vessel> {
   })
 }
 
+pub fn plug_spots(svg: Str) -> List<Spot> {
+  elements(svg, "plug").map(plug => spot_in(between(plug, "translate(", ")"), " "))
+}
+
 // Returns each spot along a line of level and upright runs.
 pub fn trace_line(line: [Spot]) -> List<Spot> {
   var spots: List<Spot> = [line[0]], at = line[0]
@@ -73,7 +77,7 @@ pub fn catcher(all: [Vessel], spot: Spot) -> Int {
 
 pub fn tanks_as_drawn(svg: Str) -> List<Tank> {
   all = vessels(svg)
-  plugs = elements(svg, "plug").map(plug => spot_in(between(plug, "translate(", ")"), " "))
+  plugs = plug_spots(svg)
   var tanks = all.map(vessel => Tank {
     width: vessel.right - vessel.left,
     floor: vessel.floor,
