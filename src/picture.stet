@@ -232,7 +232,14 @@ fn water_in_pipe(placed: Placed, pipe: Pipe, upper: Int, lower: Int) -> Html {
   }
 
   // A trickle runs along the bottom of the pipe, until it meets the water that stands in it.
-  trickle = placed.route.map(point => Point { x: point.x, y: point.y - 2 })
+  var trickle = placed.route.map(point => Point { x: point.x, y: point.y - 2 })
+
+  // If it has to fall, it first clears the tank's side, which may have another pipe's mouth in it.
+  (before, end) = (trickle[trickle.size - 2], trickle[trickle.size - 1])
+  if end.y > lower and end.x != before.x {
+    trickle.push(Point { x: end.x + 3 * (end.x - before.x).sign(), y: end.y })
+  }
+
   "{stream(trickle, lower)}{line_along(part_below(placed.route, lower), pool_blue, pipe_bore)}"
 }
 

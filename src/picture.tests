@@ -1,11 +1,11 @@
 // These tests check what a reader sees in the picture on each sheet.
 import ./growth { TankCount }
 import ./model
-import ./paint { Frame, Look, Painting, look_of, paint }
+import ./paint { Dot, Frame, Look, Painting, look_of, paint }
 import ./puzzle { Number, make }
 import ./reader {
-  Spot, attribute, between, letter_in, plug_spots, polylines, spot_at, tanks_as_drawn, trace_line,
-  vessels,
+  Spot, attribute, between, catcher, letter_in, plug_spots, polylines, spot_at, tanks_as_drawn,
+  trace_line, vessels,
 }
 import ./sheet
 
@@ -72,10 +72,14 @@ test "every floor, rim and outlet is on one of the wall's lines" (
   }
 }
 
+fn on_page(painting: Painting, spot: Spot) -> Dot {
+  (painting.scene.0 + F64(spot.0), painting.scene.1 + 400.0 - F64(spot.1))
+}
+
 // Returns how the sheet looks at `spot`, or a little to the right of it and above.
 fn look(painting: Painting, spot: Spot, right: F64 = 0.0, up: F64 = 0.0) -> Look {
-  (x, y) = painting.scene
-  painting.look_at((x + F64(spot.0) + right, y + 400.0 - F64(spot.1) - up))
+  (x, y) = on_page(painting, spot)
+  painting.look_at((x + right, y - up))
 }
 
 fn is_within(a: Spot, b: Spot, reach: Int) -> Bool {
@@ -162,5 +166,89 @@ test "all is on the page, and no text is covered or faint" (number: Number, coun
         panic("something covers {coat.words}")
       }
     }
+  }
+}
+
+fn expect_true_water_in_pipes(number: Number, count: TankCount) {
+  svg = sheet.key(make(number, count))
+  (painting, tanks, plugs_at) = (paint(svg), tanks_as_drawn(svg), plug_spots(svg))
+  levels = model.predict(tanks).levels
+  for line in polylines(svg, "pipe") {
+    fed = catcher(vessels(svg), line[line.size - 1])
+    pipe = tanks[fed].feed else panic("a pipe leads to it")
+    is_reached = levels[pipe.source] >= pipe.outlet
+    spots = trace_line(line)
+    var is_past_plug = false
+    for at, spot in spots {
+      if plugs_at.any(plug => is_within(plug, spot, 6)) {
+        is_past_plug = true
+        continue
+      }
+
+      if not is_reached or is_past_plug {
+        for (right, up) in [(0.0, 0.0), (0.0, -2.0), (0.0, 2.0)] {
+          expect look(painting, spot, right, up) != :water
+        }
+
+        continue
+      }
+
+      // Water runs along the bottom, and fills the bore where it's under the water that stands in
+      // it.
+      expect look(painting, spot, up: -2.0) == :water
+      surface = levels[if pipe.is_plugged { pipe.source } else { fed }]
+      is_at_corner = line.any(corner => is_within(corner, spot, 4))
+      if is_at_corner or spot.1 == surface { continue }
+      (right, up) = if spots[at - 1].1 == spot.1 { (0.0, 2.0) } else { (2.0, 0.0) }
+      expect look(painting, spot, right, up) == if spot.1 < surface { :water } else { :white }
+    }
+  }
+}
+
+test "the key shows water in just the pipes that it reaches, and none past a plug" (
+  number: Number,
+  count: TankCount,
+) {
+  expect_true_water_in_pipes(number, count)
+}
+
+test "a falling trickle stays out of the mouth of a dry pipe" { expect_true_water_in_pipes(9, 9) }
+
+test "the key shows each tank's water up to its level, and no drop in a dry one" (
+  number: Number,
+  count: TankCount,
+) {
+  svg = sheet.key(make(number, count))
+  painting = paint(svg)
+  levels = model.predict(tanks_as_drawn(svg)).levels
+  water_coats = painting.coats.filter(coat => look_of(coat.color) == :water)
+  for index, vessel in vessels(svg) {
+    if levels[index] == vessel.floor {
+      (left, top) = on_page(painting, (vessel.left, vessel.rim))
+      (right, bottom) = on_page(painting, (vessel.right, vessel.floor))
+      expect not water_coats.any(coat => coat.frame.overlaps(Frame { left, top, right, bottom }))
+    }
+
+    // This is clear of the labels, and of a stream, which is 3 or 10 cm from the side.
+    for height in vessel.floor + 9..vessel.rim {
+      for x in [vessel.left + 5, vessel.right - 5] {
+        expect (look(painting, (x, height), up: 0.6) == :water) == (height < levels[index])
+      }
+    }
+  }
+}
+
+test "the key hides no part of a tank or a pipe, except with water" (
+  number: Number,
+  count: TankCount,
+) {
+  made = make(number, count)
+  svg = sheet.question(made)
+  (asked, answered) = (paint(svg), paint(sheet.key(made)))
+  pipe_edges = polylines(svg, "pipe")
+    .flat_map(line => trace_line(line))
+    .flat_map(((x, y)) => [(x - 4, y - 4), (x + 4, y + 4)])
+  for spot in polylines(svg, "tank").flat_map(line => trace_line(line)) + pipe_edges {
+    if look(asked, spot) == :dark { expect look(answered, spot) is :dark | :water }
   }
 }
