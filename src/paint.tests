@@ -153,7 +153,7 @@ fn Painting.add_shape(edit self, shape: Element) {
   }
 }
 
-// The sizes are a little over those of Helvetica's letters.
+// The widths are estimates, for Helvetica's capitals and for the rest.
 fn Painting.add_text(edit self, text: Element, words: Str) {
   size = text.number("font-size")
   width = size * words.char_list().sum(char => if char is 'A'..='Z' { 0.8 } else { 0.52 })

@@ -13,15 +13,16 @@ const highlight = "#ffd54a"
 
 // Returns the system before any water has run into it.
 pub fn empty(puzzle: Puzzle) -> Html {
-  "{wall()}{tanks(puzzle)}{pipes(puzzle)}{plugs(puzzle)}{rain(puzzle.layout[0])}{letters(puzzle)}"
+  plumbing: Html = "{tanks(puzzle)}{pipes(puzzle)}{plugs(puzzle)}{rain(puzzle.layout[0])}"
+  "{wall()}{plumbing}{heights()}{letters(puzzle)}"
 }
 
 // Returns the system at the moment of the first overflow.
 pub fn filled(puzzle: Puzzle) -> Html {
   plumbing: Html = "{tanks(puzzle)}{pipes(puzzle)}{water(puzzle)}{rain(puzzle.layout[0])}"
 
-  // The plugs come after the overflow, which may spill across one.
-  "{wall()}{plumbing}{overflow(puzzle)}{plugs(puzzle)}{letters(puzzle)}{widths(puzzle)}"
+  // The plugs and heights come after the overflow, which may spill across one.
+  "{wall()}{plumbing}{overflow(puzzle)}{plugs(puzzle)}{heights()}{letters(puzzle)}{widths(puzzle)}"
 }
 
 // Converts a height to SVG's y, which runs downward.
@@ -46,16 +47,23 @@ fn wall() -> Html {
       <line x1="-4" y1="{y}" x2="{wall_width + 4}" y2="{y}" stroke="#cdbf9f" stroke-width="0.4"/>
 
       """)
-    if height > 0 and height % 50 == 0 {
-      parts.push("""
-        <text x="-6" y="{y + 2}" font-size="6" text-anchor="end" fill="#7d7155">{height}</text>
-        <text x="{wall_width + 6}" y="{y + 2}" font-size="6" fill="#7d7155">{height}</text>
-
-        """)
-    }
   }
 
   "{parts}{roof()}"
+}
+
+fn heights() -> Html {
+  var parts = List<Html>()
+  for height in 50..=wall_height by 50 {
+    y = y_of(height)
+    parts.push("""
+      <text x="-6" y="{y + 2}" font-size="6" text-anchor="end" fill="#7d7155">{height}</text>
+      <text x="{wall_width + 6}" y="{y + 2}" font-size="6" fill="#7d7155">{height}</text>
+
+      """)
+  }
+
+  Html.join(parts)
 }
 
 fn roof() -> Html {

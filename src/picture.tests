@@ -154,7 +154,7 @@ test "the question's tanks are in full view, and only open where a pipe joins th
   }
 }
 
-test "all is on the page, and no text is covered or faint" (number: Number, count: TankCount) {
+fn expect_texts_in_view(number: Number, count: TankCount) {
   for svg in both_sheets(number, count) {
     coats = paint(svg).coats
     for at, coat in coats {
@@ -167,6 +167,14 @@ test "all is on the page, and no text is covered or faint" (number: Number, coun
       }
     }
   }
+}
+
+test "all is on the page, and no text is covered or faint" (number: Number, count: TankCount) {
+  expect_texts_in_view(number, count)
+}
+
+test "the overflow doesn't cover a height at the wall's edge" {
+  expect_texts_in_view(8_444_071_586_006_955_519, 7)
 }
 
 fn expect_true_water_in_pipes(number: Number, count: TankCount) {
