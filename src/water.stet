@@ -114,6 +114,9 @@ pub fn pour_until_overflow(system: System) -> Outcome {
     prove water.levels == levels_after(system.tanks, events + [event])
     proof one_more_event(system.tanks, events, event)
     events.push(event)
+
+    // The loop ends because each event adds water, and the tanks can only hold so much.
+    proof full_tanks_hold_most(system.tanks, water.levels)
   }
 }
 
@@ -244,6 +247,9 @@ fn Water.advance(edit self) -> Event {
     }
 
     invariant held(@system.tanks, levels) == @poured + milliliters
+
+    // Each rising tank takes some water, which is why every event does.
+    invariant milliliters >= rising.size
     invariant every other in rising { other < index and @is_rising(other, low) }
     invariant every other in 0..index {
       if @is_rising(other, low) { rising.has(other) }
@@ -277,4 +283,9 @@ proof fn raising_one_tank(tanks: [Tank], before: [Height], after: [Height], rais
     index => held_in(tanks[index], before[index]),
     index => held_in(tanks[index], after[index]),
   )
+}
+
+proof fn full_tanks_hold_most(tanks: [Tank], levels: [Height]) {
+  require levels.size == tanks.size, every index, tank in tanks { levels[index] <= tank.rim }
+  claim held(tanks, levels) <= held(tanks, tanks.map(tank => tank.rim))
 }
