@@ -88,7 +88,4 @@ pub proof fn one_more_event(tanks: [Tank], events: [Event], event: Event) {
   require events.sum(each => each.milliliters) + event.milliliters
     == held(tanks, levels_after(tanks, events + [event]))
   claim is_true_account(tanks, events + [event])
-
-  prove every at in 0..=events.size { (events + [event])[..at] == events[..at] }
-  prove (events + [event])[..events.size + 1] == events + [event]
 }

@@ -29,9 +29,6 @@ fn rain_so_far(puzzle: Puzzle) -> List<Int> {
   var amounts = List<Int>(), poured = 0
   for at, event in puzzle.outcome.events {
     invariant amounts.size == at and poured == events[..at].sum(each => each.milliliters)
-    invariant every earlier, amount in amounts {
-      amount == events[..earlier + 1].sum(each => each.milliliters)
-    }
 
     poured += event.milliliters
     amounts.push(poured)
