@@ -1,4 +1,6 @@
 // These tests run the real main on a simulated machine.
+import file_details
+import system { FakeDisk }
 import server/scenarios { CommandResult, read_file, run_command }
 
 fn with_tool(scene: fn()) { scenarios.run(main, autostart: false, scene) }
@@ -65,4 +67,16 @@ test "the puzzle stays if its key can't be saved" with scenarios {
       stderr: "barrels: \"missing/key.svg\": no such file or folder\n",
     }
   })
+}
+
+// A fake disk has no redirection. But a hard link is also a second name that a save parts from the
+// first, so that only the look before the save can tell.
+test "a look at the names that fails doesn't pass for two files"
+    with Fs, Disk, FileInfo, FileControl = FakeDisk.new() {
+  made = puzzle.make(7, 6)
+  io.save("a.svg", "old")
+  file_details.make_hard_link("a.svg", "b.svg")
+  FileInfo.stat.answer_next(:failed(:busy))
+  expect write_sheets(made, "a.svg", "b.svg") fails io.Error { reason: :busy, .. }
+  expect io.read_text("a.svg") == sheet.question(made) and io.read_text("b.svg") == "old"
 }
