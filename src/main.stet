@@ -26,16 +26,37 @@ SameFile is Shown {
 }
 
 fn write_sheets(made: puzzle.Puzzle, out: Path?, key: Path?) {
+  // The key is only written if its name and the puzzle's were found to be two files, both before
+  // the puzzle was written and after. A look that fails has found nothing.
+  claim before write_puzzle(_, _) { key is none or io.is_same_file called }
+  claim before write_key(_, _) {
+    write_puzzle returned _
+      and after write_puzzle returned _ { io.is_same_file returned false }
+      and io.is_same_file never returned true
+      and io.is_same_file never failed
+  }
+
+  // It only succeeds if it has written each sheet that was asked for.
+  claim if succeeds { write_puzzle returned _ and io.save_or_print never failed }
+  claim if succeeds and key is not none { write_key returned _ }
+  claim never uses files except [files.read, write_puzzle, write_key]
+
   // A save replaces its file, which parts it from a stream that was redirected there. So the names
   // are compared before it. If one can't be looked up, its own write will say why.
   was_same = is_one_file(out, key) catch _ { false }
-  io.save_or_print(out, add => add(sheet.question(made)))
+  write_puzzle(made, out)
   key_path = key else return
 
   // They're compared again, since two names of a new file can't be compared until it exists.
   if was_same or is_one_file(out, key) { fail SameFile {} }
-  io.save_or_print(key_path, add => add(sheet.key(made)))
+  write_key(made, key_path)
 }
+
+fn write_puzzle(made: puzzle.Puzzle, out: Path?) {
+  io.save_or_print(out, add => add(sheet.question(made)))
+}
+
+fn write_key(made: puzzle.Puzzle, key: Path) { io.save_or_print(key, add => add(sheet.key(made))) }
 
 // Whether the key would go where the puzzle does, which is standard output if there's no `out`.
 fn is_one_file(out: Path?, key: Path?) -> Bool {
@@ -44,6 +65,9 @@ fn is_one_file(out: Path?, key: Path?) -> Bool {
 }
 
 fn main() -> u8 {
+  claim if result == 0 { write_sheets never failed }
+  claim never uses files except [write_sheets]
+
   options = cli.read<Options>("barrels") catch e { return cli.report(e) }
   made = puzzle.make(options.number else Random.below(random_numbers), options.tanks)
   write_sheets(made, options.out?.path(), options.key?.path()) catch e {
