@@ -28,3 +28,4 @@
 - A random puzzle's number is under a million, but any number from 0 to 2^63 - 1 may be asked for.
 - The puzzle is written before the key. If both go to one file, the puzzle stays, and the run fails.
   That's so by any name, link or redirection, and for one pipe or device too.
+  If a name can't be looked up to compare it, the key isn't written either, and the run fails.

@@ -42,8 +42,12 @@ fn write_sheets(made: puzzle.Puzzle, out: Path?, key: Path?) {
   claim never uses files except [files.read, write_puzzle, write_key]
 
   // A save replaces its file, which parts it from a stream that was redirected there. So the names
-  // are compared before it. If one can't be looked up, its own write will say why.
-  was_same = is_one_file(out, key) catch _ { false }
+  // are compared before it. If they can't be, only the key is held back.
+  was_same = is_one_file(out, key) catch e {
+    write_puzzle(made, out)
+    fail e
+  }
+
   write_puzzle(made, out)
   key_path = key else return
 
