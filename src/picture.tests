@@ -4,8 +4,8 @@ import ./model
 import ./paint { Dot, Frame, Look, Painting, look_of, paint }
 import ./puzzle { Number, make }
 import ./reader {
-  Spot, attribute, between, catcher, letter_in, plug_spots, polylines, spot_at, tanks_as_drawn,
-  trace_line, vessels,
+  Spot, attribute, between, catcher, funnel_x, letter_in, plug_spots, polylines, spot_at,
+  tanks_as_drawn, trace_line, vessels,
 }
 import ./sheet
 
@@ -258,5 +258,46 @@ test "the key hides no part of a tank or a pipe, except with water" (
     .flat_map(((x, y)) => [(x - 4, y - 4), (x + 4, y + 4)])
   for spot in polylines(svg, "tank").flat_map(line => trace_line(line)) + pipe_edges {
     if look(asked, spot) == :dark { expect look(answered, spot) is :dark | :water }
+  }
+}
+
+test "the key draws each surface at its level, and the spill at the answer's rim" (
+  number: Number,
+  count: TankCount,
+) {
+  svg = sheet.key(make(number, count))
+  (all, prediction) = (vessels(svg), model.predict(tanks_as_drawn(svg)))
+  surfaces = lines_with(svg, "<line")
+    .filter(line => attribute(line, "x1") >= 0)
+    .map(line => (spot_at(line, "x1", "y1"), spot_at(line, "x2", "y2")))
+  expect surfaces == prediction.wetting_order.sorted().map(index => {
+    level = prediction.levels[index]
+    ((all[index].left, level), (all[index].right, level))
+  })
+
+  (painting, winner) = (paint(svg), all[prediction.overflowing])
+  for x in [winner.left - 3, winner.right + 3] { expect look(painting, (x, winner.rim)) == :water }
+}
+
+test "in the key, water falls from each running pipe to the pool, and never through a floor" (
+  number: Number,
+  count: TankCount,
+) {
+  svg = sheet.key(make(number, count))
+  (painting, all) = (paint(svg), vessels(svg))
+  levels = model.predict(tanks_as_drawn(svg)).levels
+  mouths = polylines(svg, "pipe").map(line => line[line.size - 1])
+  for (x, y) in mouths + [(funnel_x(svg), all[0].rim)] {
+    fed = catcher(all, (x, y))
+    if levels[fed] == all[fed].floor { continue }
+
+    // A stream that comes in at the side falls 3 cm clear of it.
+    expect [x - 3, x, x + 3].any(column => {
+      every height in levels[fed]..y - 3 { look(painting, (column, height)) == :water }
+    })
+  }
+
+  for vessel in all {
+    for x in vessel.left..=vessel.right { expect look(painting, (x, vessel.floor - 1)) == :dark }
   }
 }

@@ -53,6 +53,10 @@ pub fn plug_spots(svg: Str) -> List<Spot> {
   elements(svg, "plug").map(plug => spot_in(between(plug, "translate(", ")"), " "))
 }
 
+pub fn funnel_x(svg: Str) -> Int {
+  number_in(between(elements(svg, "rain")[0], "translate(", " "))
+}
+
 // Returns each spot along a line of level and upright runs.
 pub fn trace_line(line: [Spot]) -> List<Spot> {
   var spots: List<Spot> = [line[0]], at = line[0]
@@ -96,8 +100,7 @@ pub fn tanks_as_drawn(svg: Str) -> List<Tank> {
     }
   }
 
-  funnel_x = number_in(between(elements(svg, "rain")[0], "translate(", " "))
-  expect catcher(all, (funnel_x, 400)) == 0 and tanks.count(tank => tank.feed is none) == 1
+  expect catcher(all, (funnel_x(svg), 400)) == 0 and tanks.count(tank => tank.feed is none) == 1
   tanks
 }
 
