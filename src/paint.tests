@@ -29,7 +29,9 @@ pub data Painting { coats: List<Coat> = [], scene: Dot = (0.0, 0.0) }
 
 pub type Look = water | red | dark | white | pale
 
-pub fn Painting.look_at(self, dot: Dot) -> Look {
+pub fn Painting.look_at(self, dot: Dot) -> Look { look_of(@color_at(dot)) }
+
+pub fn Painting.color_at(self, dot: Dot) -> [F64; 3] {
   var color = [0.0; 3], showing = 1.0
   for coat in reverse @coats {
     frame = coat.frame
@@ -39,7 +41,7 @@ pub fn Painting.look_at(self, dot: Dot) -> Look {
     if showing == 0.0 { break }
   }
 
-  look_of(color)
+  color
 }
 
 pub fn look_of(color: [F64; 3]) -> Look {

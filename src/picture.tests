@@ -154,6 +154,28 @@ test "the question's tanks are in full view, and only open where a pipe joins th
   }
 }
 
+test "the wall's lines show through every tank in the question" (number: Number, count: TankCount) {
+  svg = sheet.question(make(number, count))
+  painting = paint(svg)
+  for vessel in vessels(svg) {
+    for height in vessel.floor + 10..vessel.rim by 10 {
+      brightness = [height - 1, height, height + 1].map(
+        y => painting.color_at(on_page(painting, (vessel.left + 3, y))).sum()
+      )
+      expect brightness[1] + 40.0 < min(brightness[0], brightness[2])
+    }
+  }
+}
+
+test "an open pipe leads from the funnel into the top tank" (number: Number, count: TankCount) {
+  svg = sheet.question(make(number, count))
+  painting = paint(svg)
+  for height in vessels(svg)[0].rim - 2..=400 {
+    across = [-4, 0, 4].map(aside => look(painting, (funnel_x(svg) + aside, height)))
+    expect across == [:dark, :pale, :dark]
+  }
+}
+
 fn expect_texts_in_view(number: Number, count: TankCount) {
   for svg in both_sheets(number, count) {
     coats = paint(svg).coats
@@ -162,6 +184,8 @@ fn expect_texts_in_view(number: Number, count: TankCount) {
       expect 0.0 <= left and right <= 475.0 and 0.0 <= top and bottom <= 640.0
       if coat.words.is_empty() { continue }
       expect look_of(coat.color) == :dark
+      behind = Painting { coats: coats[..at] }
+      expect behind.look_at(((left + right) / 2.0, (top + bottom) / 2.0)) != :dark
       if coats[at + 1..].any(later => later.frame.overlaps(coat.frame)) {
         panic("something covers {coat.words}")
       }

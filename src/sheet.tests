@@ -4,7 +4,7 @@ import ./model
 import ./plumbing { Tank }
 import ./puzzle { Number, make }
 import ./reader {
-  Spot, attribute, catcher, elements, letter_in, polylines, spot_at, tanks_as_drawn, texts,
+  Spot, attribute, between, catcher, elements, letter_in, polylines, spot_at, tanks_as_drawn, texts,
   trace_line, vessels,
 }
 
@@ -93,6 +93,14 @@ test "the key's steps and liters are those of the question's picture" (
   expect texts(key(made)).last_items(expected.size) == expected
 }
 
+test "the key's steps read down one column, and then the next" (number: Number, count: TankCount) {
+  places = key(make(number, count))
+    .lines()
+    .filter(line => line.contains(" L)<"))
+    .map(line => (attribute(line, "x"), attribute(line, "y")))
+  expect places.size > 2 and places.is_sorted()
+}
+
 test "both sheets say which puzzle they are, and the question's words give nothing away" {
   made = make(4_071, 11)
   for svg in [question(made), key(made)] { expect texts(svg).has("Puzzle 4071, with 11 tanks") }
@@ -108,6 +116,10 @@ test "both sheets say which puzzle they are, and the question's words give nothi
     "This is a plug. No water gets past it.",
     "The first tank to overflow is",
   ]
+
+  // The plug that those words point to is drawn as the wall's plugs are.
+  shapes = ["legend", "plug"].map(class => between(elements(question(made), class)[0], ">", "</g>"))
+  expect shapes[0] == shapes[1]
 }
 
 test "outlets and rims are at least 4 mm apart on paper" (number: Number, count: TankCount) {
