@@ -102,7 +102,8 @@ fn with_plugs(take layout: List<Placed>, edit rng: Rng) -> List<Placed> {
 
   plug_count = if layout.size < 10 { 2 } else { 3 }
   for index in rng.sample(List.filled_by(layout.size - 1, at => at + 1), plug_count) {
-    if edit layout[index].tank.feed is some(pipe) { pipe.is_plugged = true }
+    edit pipe = layout[index].tank.feed else panic("only the top tank has no feed")
+    pipe.is_plugged = true
   }
 
   layout
