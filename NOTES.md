@@ -8,6 +8,15 @@
   whole centimeter, and every amount is an exact fraction of a liter.
 - **How close is too close on paper?** We say under 4 mm when printed at full size. We hold rims
   to that as well as outlets, anywhere on the sheet, since both decide the answer.
+- **Should an inlet count as an outlet there?** We say no, since water can't climb out through one.
+  So in about one puzzle in five, a tank has an inlet and an outlet at the same height. Discarding
+  those would change what puzzle numbers mean.
+- **Should every plug matter?** We only ask that pulling them all out changes the answer. In about
+  four puzzles in five, the water never reaches one of them. Asking for more would also change what
+  puzzle numbers mean.
+- **May both sheets go to one pipe or device?** We refuse, since two pages in one stream aren't an
+  SVG. That also refuses `--out /dev/null --key /dev/null`, where nothing would be lost. The
+  alternative is to refuse only for a regular file.
 
 ## Rules that must always hold
 1. The water poured in equals the water held, exactly.
