@@ -1,22 +1,7 @@
 # Notes
 
 ## Open questions about the spec
-- **When can an open outlet no longer drain?** We take it to be when the tank below has backed up
-  to the outlet's height. From then on the two tanks share one level, and rise together.
-- **Does "a slow trickle" ever divide?** We use one trickle, into one tank. It could only divide
-  between two outlets at one height, and those layouts are discarded. So every event falls on a
-  whole centimeter, and every amount is an exact fraction of a liter.
-- **How close is too close on paper?** We say under 4 mm when printed at full size. We hold rims
-  to that as well as outlets, anywhere on the sheet, since both decide the answer.
-- **Should an inlet count as an outlet there?** We say no, since water can't climb out through one.
-  So in about one puzzle in five, a tank has an inlet and an outlet at the same height. Discarding
-  those would change what puzzle numbers mean.
-- **Should every plug matter?** We only ask that pulling them all out changes the answer. In about
-  four puzzles in five, the water never reaches one of them. Asking for more would also change what
-  puzzle numbers mean.
-- **May both sheets go to one pipe or device?** We refuse, since two pages in one stream aren't an
-  SVG. That also refuses `--out /dev/null --key /dev/null`, where nothing would be lost. The
-  alternative is to refuse only for a regular file.
+None.
 
 ## Rules that must always hold
 1. The water poured in equals the water held, exactly.
@@ -26,8 +11,18 @@
 5. No two outlets or rims are too close in height to tell apart on paper.
 6. The picture shows the system that the key solves, with nothing crossed or hidden.
 7. The same puzzle number and tank count always give the same puzzle and key.
+8. Every lesson has the level that was asked for, and its line is true of the sheets saved for it.
+9. A plan never repeats a puzzle, and never gives the same answer letter twice running.
+10. A plan never replaces, changes or removes a file that it didn't make, even one that appears
+    while it runs.
 
 ## Other rules
+- An open outlet can no longer drain once the tank below has backed up to its height. From then on
+  the two tanks share one level, and rise together.
+- The trickle never divides. So every event falls on a whole centimeter.
+- Too close on paper is under 4 mm at full size. That goes for rims as well as outlets, anywhere on
+  the sheet, but not for inlets.
+- A plug may stay dry, except in a hard puzzle.
 - A puzzle has two plugs, or three if it has ten tanks or more.
 - Pulling out all of the plugs would change the answer.
 - At least half of the tanks get wet, and at least one backs up.
@@ -36,5 +31,13 @@
 - Tanks are lettered from left to right, with no I.
 - A random puzzle's number is under a million, but any number from 0 to 2^63 - 1 may be asked for.
 - The puzzle is written before the key. If both go to one file, the puzzle stays, and the run fails.
-  That's so by any name, link or redirection, and for one pipe or device too.
+  That's so by any name, link or redirection, and for one pipe or device too, even /dev/null.
   If a name can't be looked up to compare it, the key isn't written either, and the run fails.
+- A puzzle is easy if the lowest rim and the lowest pipe both guess its answer. It's hard if neither
+  does, and the water ends above every plugged outlet. Any other is medium. No sheet shows its level.
+- A plan has 1 to 30 lessons. Each gets the lowest number that has its level, from the starting
+  number for the first, and after that above the last lesson's and with another answer letter.
+- A plan saves nothing if the numbers run out, or if a name that it needs is taken.
+- If a save fails, the plan removes the sheets that it saved. A sheet that someone has edited or
+  replaced since then is theirs, and stays. So do the folders that the plan made.
+- A plan's list is printed only once every sheet is saved. If it can't be printed, the sheets stay.
