@@ -59,3 +59,35 @@ fn is_wet_from(tank: Tank, levels: [Int], pool: [Int]) -> Bool {
   pipe = tank.feed else return false
   pool.has(pipe.source) and not pipe.is_plugged and levels[pipe.source] >= pipe.outlet
 }
+
+// Returns the unplugged outlets of `source`, lowest first, as the tanks that they lead to.
+fn outlets_of(tanks: [Tank], source: Int) -> List<Int> {
+  var outlets = List<(Int, Int)>()
+  for index, tank in tanks {
+    if tank.feed is some(pipe) and pipe.source == source and not pipe.is_plugged {
+      outlets.push((pipe.outlet, index))
+    }
+  }
+
+  outlets.sorted().map(((_, index)) => index)
+}
+
+pub fn guess_lowest_rim(tanks: [Tank], top: Int = 0) -> Int {
+  below = outlets_of(tanks, top).map(next => guess_lowest_rim(tanks, next))
+  (below + [top]).sorted_by(index => tanks[index].rim)[0]
+}
+
+pub fn guess_lowest_pipe(tanks: [Tank], top: Int = 0) -> Int {
+  next = outlets_of(tanks, top).first() else return top
+  guess_lowest_pipe(tanks, next)
+}
+
+pub fn level_of(tanks: [Tank]) -> Text {
+  prediction = predict(tanks)
+  guesses = [guess_lowest_rim(tanks), guess_lowest_pipe(tanks)]
+  if guesses.all(guess => guess == prediction.overflowing) { return "easy" }
+
+  plugs = tanks.filter_map(tank => tank.feed).filter(pipe => pipe.is_plugged)
+  do_all_hold = plugs.all(pipe => prediction.levels[pipe.source] > pipe.outlet)
+  if do_all_hold and not guesses.has(prediction.overflowing) { "hard" } else { "medium" }
+}
