@@ -1,19 +1,37 @@
 import cli
 import io
 import ./growth { TankCount }
+import ./plan
 import ./puzzle
 import ./sheet
 
 // Makes a puzzle about rain running through a maze of tanks, as an SVG page.
+//
+// With --plan, it lists a puzzle for each lesson, searching from --number up. A puzzle's level
+// depends on two guesses that pupils make:
+// - lowest rim: of the top tank and all that unplugged pipes lead to, the one with the lowest rim
+// - lowest pipe: from the top tank, keep taking the lowest unplugged outlet until a tank has none
+// The levels are:
+// - easy: both guesses are right
+// - hard: both are wrong, and every plug holds water back
+// - medium: all the rest
+// - any: whichever comes
+// For a week: barrels --plan easy,easy,medium,medium,hard
+//
 data Options {
   number: puzzle.Number?,  // which puzzle to make (a random one if it's left out)
   tanks: TankCount = 9,    // how many tanks
   out: cli.File?,          // save the puzzle here, and don't print it
   key: cli.File?,          // save the answer key here
-}
+  plan: Text?,             // plan 1 to 30 lessons, with a level for each, joined by commas
+} where plan is none or (out is none and key is none), "--plan can't be used with --out or --key"
 
 Options is cli.Cli {
-  number as "-n --number N", tanks as "-t --tanks N", out as "-o --out FILE", key as "-k --key FILE"
+  number as "-n --number N",
+  tanks as "-t --tanks N",
+  out as "-o --out FILE",
+  key as "-k --key FILE",
+  plan as "--plan LEVELS"
 }
 
 // A random puzzle's number is short enough to copy from the sheet.
@@ -68,12 +86,24 @@ fn is_one_file(out: Path?, key: Path?) -> Bool {
   io.is_same_file(out else "/dev/stdout", key_path)
 }
 
+fn run_plan(wishes: [plan.Wish], start: puzzle.Number, count: TankCount) {
+  lessons = plan.choose(wishes, start, count)
+  io.with_stdout(add => add(plan.listing(lessons)))
+}
+
 fn main() -> u8 {
-  claim if result == 0 { write_sheets never failed }
+  claim if result == 0 { write_sheets never failed and run_plan never failed }
   claim never uses files except [write_sheets]
 
   options = cli.read<Options>("barrels") catch e { return cli.report(e) }
-  made = puzzle.make(options.number else Random.below(random_numbers), options.tanks)
+  number = options.number else Random.below(random_numbers)
+  if options.plan is some(words) {
+    wishes = plan.parse(words) catch e { return cli.report(cli.invalid("barrels", "{e}")) }
+    run_plan(wishes, number, options.tanks) catch e { return io.report(1, "barrels: {e}") }
+    return 0
+  }
+
+  made = puzzle.make(number, options.tanks)
   write_sheets(made, options.out?.path(), options.key?.path()) catch e {
     return io.report(1, "barrels: {e}")
   }

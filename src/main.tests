@@ -2,6 +2,7 @@
 import file_details
 import system { FakeDisk }
 import server/scenarios { CommandResult, read_file, run_command }
+import ./reader
 
 fn with_tool(scene: fn()) { scenarios.run(main, autostart: false, scene) }
 
@@ -79,4 +80,89 @@ test "a look at the names that fails doesn't pass for two files"
   FileInfo.stat.answer_next(:failed(:busy))
   expect write_sheets(made, "a.svg", "b.svg") fails io.Error { reason: :busy, .. }
   expect io.read_text("a.svg") == sheet.question(made) and io.read_text("b.svg") == "old"
+}
+
+const week = """
+  01. Puzzle 4, 9 tanks, easy: answer H, lowest rim H, lowest pipe H
+  02. Puzzle 5, 9 tanks, easy: answer B, lowest rim B, lowest pipe B
+  03. Puzzle 6, 9 tanks, medium: answer G, lowest rim G, lowest pipe B
+  04. Puzzle 9, 9 tanks, medium: answer B, lowest rim H, lowest pipe A
+  05. Puzzle 100, 9 tanks, hard: answer J, lowest rim D, lowest pipe G
+
+  """
+
+test "a plan lists a puzzle of each level that's asked for" with scenarios {
+  with_tool(() => {
+    expect run_command("--plan easy,easy,medium,medium,hard --number 1")
+      == CommandResult { stdout: week }
+    expect run_command("--plan hard,hard,easy --number 0 --tanks 6").stdout == """
+      01. Puzzle 51, 6 tanks, hard: answer C, lowest rim F, lowest pipe A
+      02. Puzzle 1026, 6 tanks, hard: answer B, lowest rim F, lowest pipe F
+      03. Puzzle 1027, 6 tanks, easy: answer F, lowest rim F, lowest pipe F
+
+      """
+  })
+}
+
+test "a plan skips a puzzle that has the last lesson's answer" with scenarios {
+  with_tool(() => {
+    expect run_command("--plan any,any --number 14").stdout == """
+      01. Puzzle 14, 9 tanks, medium: answer D, lowest rim D, lowest pipe A
+      02. Puzzle 16, 9 tanks, easy: answer B, lowest rim B, lowest pipe B
+
+      """
+  })
+}
+
+test "a plan with no number starts from a random one under a million" with scenarios {
+  with_tool(() => {
+    lists = List.filled_by(5, _ => run_command("--plan any --tanks 6").stdout)
+    expect Set.of(lists).size > 1
+    for list in lists {
+      expect reader.between(list, "Puzzle ", ",").to_int() is some(number)
+        and number < 1_000_000
+        and run_command("--plan any --tanks 6 --number {number}").stdout == list
+    }
+  })
+}
+
+test "a plan fails if the numbers run out" with scenarios {
+  with_tool(() => {
+    expect run_command("--plan any,any --number 9223372036854775807") == CommandResult {
+      exit_code: 1,
+      stderr: "barrels: the puzzle numbers ran out before every lesson had one\n",
+    }
+  })
+}
+
+test "refuses a wrong plan, and saves nothing" with scenarios {
+  (arguments, complaint): (Text, Text) = each(
+    ("--plan easy,tough --number 1", "tough"),
+    ("--plan Easy", "Easy"),
+    ("--plan ''", "empty word"),
+    ("--plan {"any,".repeat(30)}any", "at most 30"),
+    ("--plan easy --number 1 --key key.svg", "--key"),
+    ("--plan easy --out puzzle.svg", "--out"),
+  )
+
+  with_tool(() => {
+    names = io.list_names(".")
+    result = run_command(arguments)
+    expect result.exit_code == 2 and result.stdout == "" and result.stderr.contains(complaint)
+    expect io.list_names(".") == names
+  })
+}
+
+test "the help explains the levels, and shows a week's plan" with scenarios {
+  with_tool(() => {
+    help = run_command("--help").stdout
+    for words in [
+      "lowest rim",
+      "lowest pipe",
+      "every plug",
+      "--plan easy,easy,medium,medium,hard",
+    ] {
+      expect help.contains(words)
+    }
+  })
 }

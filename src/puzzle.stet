@@ -148,4 +148,6 @@ pub fn Puzzle.letter(self, index: Size) -> Char {
   Char(letters[@layout.count(other => reading_place(other) < place)])
 }
 
+pub fn Puzzle.answer(self) -> Char { @letter(@outcome.overflowing) }
+
 fn reading_place(placed: Placed) -> (Int, Int) { (placed.middle(), -placed.tank.rim) }

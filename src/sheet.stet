@@ -34,8 +34,7 @@ pub fn key(puzzle: Puzzle) -> Text {
     </g>
 
     """
-  answer = puzzle.letter(puzzle.outcome.overflowing)
-  page(puzzle, "Key: tank {answer} overflows first.", picture.filled(puzzle), below)
+  page(puzzle, "Key: tank {puzzle.answer()} overflows first.", picture.filled(puzzle), below)
 }
 
 // Lists the steps in two columns. There's room for 16. Each wet tank adds at most two, and at most
