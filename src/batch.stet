@@ -1,0 +1,81 @@
+// Saves a batch of new files in a folder, all or none, and leaves everyone else's files alone.
+import codec
+import io
+
+pub data NewFile { name: Text, contents: Text }
+
+pub data NamesTaken { paths: List<Text> }
+
+NamesTaken is Shown {
+  fn text(self) -> LogLine {
+    var line: LogLine = "nothing was saved, since these are already there:"
+    for path in @paths { line.add(" {path}") }
+    line
+  }
+}
+
+// A file that this run wrote, as it was just before it got its name.
+type Written { file: NewFile, stat: io.Stat }
+
+pub fn save_all(path: Path, files: [NewFile]) {
+  folder = io.Folder.open_or_create(path)
+  taken = files.filter(file => folder.exists(file.name)).map(file => folder.name_of(file.name))
+  if not taken.is_empty() { fail NamesTaken { paths: taken } }
+
+  var written = List<Written>()
+  for file in files {
+    save_one(folder, file, edit written) catch e {
+      for own in written {
+        take_back(folder, own) catch left { report_left(folder, own.file, left) }
+      }
+
+      fail e
+    }
+  }
+}
+
+// `save_new` wouldn't do here. It can fail after the file has got its name, and then nothing would
+// say whose file that is.
+fn save_one(folder: io.Folder, file: NewFile, edit written: List<Written>) {
+  draft = hidden_name(file)
+  folder.stage(file.name, file.contents, at: draft)
+  {
+    stat = folder.stat(draft) else fail folder.error(draft, :missing)
+    written.push(Written { file, stat })
+    folder.rename_new(draft, file.name)
+  } catch e {
+    folder.remove(draft, durable: false) catch left { report_left(folder, file, left) }
+    fail e
+  }
+}
+
+// Removes the file, unless someone has edited or replaced it. They could do so between a look and a
+// removal, so it's moved to a name that nobody knows, and looked at again there. Nothing is synced,
+// since the disk may be failing.
+fn take_back(folder: io.Folder, own: Written) {
+  if not is_at(folder, own.file.name, own) { return }
+
+  aside = hidden_name(own.file)
+  folder.rename_new(own.file.name, aside, durable: false)
+  is_ours = is_at(folder, aside, own) catch e {
+    folder.rename_new(aside, own.file.name, durable: false)
+    fail e
+  }
+
+  if is_ours {
+    folder.remove(aside, durable: false)
+  } else {
+    folder.rename_new(aside, own.file.name, durable: false)
+  }
+}
+
+// The bytes are compared too, since an edit within one tick of the disk's clock may keep the stat.
+fn is_at(folder: io.Folder, name: Str, own: Written) -> Bool {
+  folder.stat(name) == own.stat and folder.read(name) == own.file.contents.bytes
+}
+
+fn hidden_name(file: NewFile) -> Text { ".{file.name}.{codec.hex(Random.bytes(8))}" }
+
+fn report_left(folder: io.Folder, file: NewFile, cause: io.Error) {
+  Log.line("barrels: couldn't clean up {folder.name_of(file.name)}: {cause}")
+}
