@@ -1,5 +1,6 @@
 import cli
 import io
+import ./batch
 import ./growth { TankCount }
 import ./plan
 import ./puzzle
@@ -16,7 +17,7 @@ import ./sheet
 // - hard: both are wrong, and every plug holds water back
 // - medium: all the rest
 // - any: whichever comes
-// For a week: barrels --plan easy,easy,medium,medium,hard
+// For a week: barrels --plan easy,easy,medium,medium,hard --folder week1
 //
 data Options {
   number: puzzle.Number?,  // which puzzle to make (a random one if it's left out)
@@ -24,14 +25,18 @@ data Options {
   out: cli.File?,          // save the puzzle here, and don't print it
   key: cli.File?,          // save the answer key here
   plan: Text?,             // plan 1 to 30 lessons, with a level for each, joined by commas
-} where plan is none or (out is none and key is none), "--plan can't be used with --out or --key"
+  folder: cli.File?,       // save the plan's sheets here, as puzzle-01.svg, key-01.svg and so on
+}
+  where plan is none or (out is none and key is none), "--plan can't be used with --out or --key",
+    folder is none or plan is not none, "--folder needs --plan"
 
 Options is cli.Cli {
   number as "-n --number N",
   tanks as "-t --tanks N",
   out as "-o --out FILE",
   key as "-k --key FILE",
-  plan as "--plan LEVELS"
+  plan as "--plan LEVELS",
+  folder as "--folder DIR"
 }
 
 // A random puzzle's number is short enough to copy from the sheet.
@@ -86,20 +91,24 @@ fn is_one_file(out: Path?, key: Path?) -> Bool {
   io.is_same_file(out else "/dev/stdout", key_path)
 }
 
-fn run_plan(wishes: [plan.Wish], start: puzzle.Number, count: TankCount) {
+fn run_plan(wishes: [plan.Wish], start: puzzle.Number, count: TankCount, folder: Path?) {
   lessons = plan.choose(wishes, start, count)
+  if folder is some(path) { batch.save_all(path, plan.sheets(lessons)) }
   io.with_stdout(add => add(plan.listing(lessons)))
 }
 
 fn main() -> u8 {
   claim if result == 0 { write_sheets never failed and run_plan never failed }
-  claim never uses files except [write_sheets]
+  claim never uses files except [write_sheets, run_plan]
 
   options = cli.read<Options>("barrels") catch e { return cli.report(e) }
   number = options.number else Random.below(random_numbers)
   if options.plan is some(words) {
     wishes = plan.parse(words) catch e { return cli.report(cli.invalid("barrels", "{e}")) }
-    run_plan(wishes, number, options.tanks) catch e { return io.report(1, "barrels: {e}") }
+    run_plan(wishes, number, options.tanks, options.folder?.path()) catch e {
+      return io.report(1, "barrels: {e}")
+    }
+
     return 0
   }
 

@@ -1,7 +1,8 @@
 // These tests run the real main on a simulated machine.
 import file_details
+import sim
 import system { FakeDisk }
-import server/scenarios { CommandResult, read_file, run_command }
+import server/scenarios { CommandResult, read_file, run_command, write_file }
 import ./reader
 
 fn with_tool(scene: fn()) { scenarios.run(main, autostart: false, scene) }
@@ -127,11 +128,14 @@ test "a plan with no number starts from a random one under a million" with scena
 }
 
 test "a plan fails if the numbers run out" with scenarios {
+  folder = each("", " --folder week")
   with_tool(() => {
-    expect run_command("--plan any,any --number 9223372036854775807") == CommandResult {
+    expect run_command("--plan any,any --number 9223372036854775807{folder}") == CommandResult {
       exit_code: 1,
       stderr: "barrels: the puzzle numbers ran out before every lesson had one\n",
     }
+
+    expect not io.exists("week")
   })
 }
 
@@ -143,6 +147,8 @@ test "refuses a wrong plan, and saves nothing" with scenarios {
     ("--plan {"any,".repeat(30)}any", "at most 30"),
     ("--plan easy --number 1 --key key.svg", "--key"),
     ("--plan easy --out puzzle.svg", "--out"),
+    ("--plan easy,tough --folder week", "tough"),
+    ("--folder week", "--folder needs --plan"),
   )
 
   with_tool(() => {
@@ -164,5 +170,89 @@ test "the help explains the levels, and shows a week's plan" with scenarios {
     ] {
       expect help.contains(words)
     }
+  })
+}
+
+test "a plan's folder gets the sheets that its numbers give by themselves" with scenarios {
+  with_tool(() => {
+    expect run_command("--plan easy,easy,medium,medium,hard --number 1 --folder spring/week1")
+      == CommandResult { stdout: week }
+    expect io.list_names("spring/week1").size == 10
+    for index, number in [4, 5, 6, 9, 100] {
+      question = run_command("--number {number} --key key.svg").stdout
+      expect read_file("spring/week1/puzzle-0{index + 1}.svg") == question
+      expect read_file("spring/week1/key-0{index + 1}.svg") == read_file("key.svg")
+    }
+  })
+}
+
+test "a plan saves nothing if a name that it needs is taken" with scenarios {
+  with_tool(() => {
+    write_file("week/key-02.svg", "my own notes\n")
+    expect run_command("--plan any,any --number 9 --folder week") == CommandResult {
+      exit_code: 1,
+      stderr: "barrels: nothing was saved, since these are already there: week/key-02.svg\n",
+    }
+
+    expect io.list_names("week") == ["key-02.svg"]
+
+    // A shorter plan doesn't need that name.
+    expect run_command("--plan any --number 9 --folder week") == CommandResult {
+      stdout: "01. Puzzle 9, 9 tanks, medium: answer B, lowest rim H, lowest pipe A\n",
+    }
+
+    expect io.list_names("week") == ["key-01.svg", "key-02.svg", "puzzle-01.svg"]
+    expect read_file("week/key-02.svg") == "my own notes\n"
+  })
+}
+
+// Leaves room on the disk for the first sheet of puzzle 9 with 6 tanks, but not for its key.
+fn leave_room_for_one_sheet() {
+  room = sheet.question(puzzle.make(9, 6)).size + 100
+  scenarios.main_host().edit_disk(disk => { disk.free_bytes = room })
+}
+
+test "a plan that can't save prints no list, and leaves no sheet" with scenarios {
+  with_tool(() => {
+    leave_room_for_one_sheet()
+    result = run_command("--plan any -n 9 -t 6 --folder week")
+    expect result.exit_code == 1 and result.stdout == "" and result.stderr.contains("key-01.svg")
+    expect io.list_names("week").is_empty()
+  })
+}
+
+test "a file that appears at any moment of a plan is left alone" with scenarios {
+  (name, is_disk_full) =
+    each(("puzzle-01.svg", false), ("key-01.svg", false), ("puzzle-01.svg", true))
+  operation = each(1..=50)
+  with_tool(() => {
+    io.make_folders("week")
+    if is_disk_full { leave_room_for_one_sheet() }
+    (result, intrusion) = sim.pause_at_file_operation(
+      operation,
+      1m,
+      () => run_command("--plan any -n 9 -t 6 --folder week"),
+      _ => write_file("week/{name}", "mine"),
+    )
+
+    // The last case is past the last operation, so none was left out.
+    if operation == 50 { expect intrusion is none }
+    if intrusion is none { return }
+
+    expect read_file("week/{name}") == "mine"
+    if result.exit_code == 0 {
+      expect not is_disk_full and io.list_names("week") == ["key-01.svg", "puzzle-01.svg"]
+    } else {
+      expect result.exit_code == 1 and result.stdout == "" and io.list_names("week") == [name]
+    }
+  })
+}
+
+test "of two plans that go to one folder at once, one gets all of it" with scenarios {
+  with_tool(() => {
+    scenarios.check_concurrent(
+      "--plan any -n 9 -t 6 --folder week",
+      "--plan any,any -n 20 -t 6 --folder week",
+    )
   })
 }

@@ -1,7 +1,9 @@
 // Chooses a puzzle for each of a run of lessons, at the levels that the teacher asks for.
+import ./batch { NewFile }
 import ./grading { Grade, Level, grade }
 import ./growth { TankCount }
 import ./puzzle { Number, Puzzle }
+import ./sheet
 
 const max_lessons = 30
 
@@ -74,7 +76,17 @@ fn Wish.is_met_by(self, made: Puzzle) -> Bool {
 }
 
 // Returns how the lesson at this index is numbered for the teacher.
-pub fn label(index: Size) -> Text { (index + 1).zero_pad(2) }
+fn label(index: Size) -> Text { (index + 1).zero_pad(2) }
+
+pub fn sheets(lessons: [Puzzle]) -> List<NewFile> {
+  var files = List<NewFile>()
+  for index, made in lessons {
+    files.push(NewFile { name: "puzzle-{label(index)}.svg", contents: sheet.question(made) })
+    files.push(NewFile { name: "key-{label(index)}.svg", contents: sheet.key(made) })
+  }
+
+  files
+}
 
 pub fn listing(lessons: [Puzzle]) -> Text {
   var lines = ""

@@ -1,6 +1,5 @@
 import ./model
 import ./reader { letter_in, tanks_as_drawn, vessels }
-import ./sheet
 
 test "reads 1 to 30 words" {
   expect parse("hard") == [:only(:hard)]
