@@ -29,7 +29,8 @@ pub fn save_all(path: Path, files: [NewFile]) {
         take_back(folder, own) catch left { report_left(folder, own.file, left) }
       }
 
-      fail e
+      // The failure may name a draft, which would mean nothing to the user.
+      fail folder.error(file.name, e.reason)
     }
   }
 }

@@ -215,8 +215,9 @@ fn leave_room_for_one_sheet() {
 test "a plan that can't save prints no list, and leaves no sheet" with scenarios {
   with_tool(() => {
     leave_room_for_one_sheet()
-    result = run_command("--plan any -n 9 -t 6 --folder week")
-    expect result.exit_code == 1 and result.stdout == "" and result.stderr.contains("key-01.svg")
+    expect run_command("--plan any -n 9 -t 6 --folder week")
+      == CommandResult { exit_code: 1, stderr: "barrels: \"week/key-01.svg\": the disk is full\n" }
+
     expect io.list_names("week").is_empty()
   })
 }
