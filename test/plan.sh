@@ -1,0 +1,52 @@
+#!/bin/sh
+# Runs plans on a real disk, with real links, limits and streams.
+set -eu
+
+# Runs the command after the first word, which is the exit code that it should have.
+exits_with() {
+  expected=$1
+  shift
+  code=0
+  "$@" 2> err || code=$?
+  test "$code" = "$expected"
+}
+
+# The longest plan, at the largest size, into folders that aren't there yet.
+words=$(for _ in 1 2 3 4 5 6; do echo easy,any,medium,medium,hard; done | paste -s -d , -)
+"$PROGRAM" --plan "$words" --tanks 12 --number 0 --folder spring/term > list
+test "$(wc -l < list)" -eq 30
+test "$(ls -A spring/term | wc -l)" -eq 60
+tr -d '.,' < list | while read -r lesson _ number _ _ _ _ answer _; do
+  "$PROGRAM" --number "$number" --tanks 12 --key key.svg | cmp - "spring/term/puzzle-$lesson.svg"
+  cmp key.svg "spring/term/key-$lesson.svg"
+  grep -q "Key: tank $answer overflows first" key.svg
+done
+
+# The folder may be a link, but a broken link inside it takes up a name.
+mkdir real
+ln -s real linked
+ln -s ../nowhere real/key-02.svg
+exits_with 1 "$PROGRAM" --plan any,any -n 9 --folder linked > out
+grep -q key-02.svg err
+test ! -s out
+test "$(ls -A real)" = key-02.svg
+test ! -e nowhere
+"$PROGRAM" --plan any -n 9 --folder linked > out
+test -f real/key-01.svg
+
+# This limit on a file's size, in blocks of 512 bytes, lets the puzzle through but not its key.
+blocks=$(($(wc -c < real/puzzle-01.svg) / 512 + 1))
+(ulimit -f "$blocks" && exits_with 1 "$PROGRAM" --plan any -n 9 --folder small > out)
+grep -q small/key-01.svg err
+test ! -s out
+test -z "$(ls -A small)"
+"$PROGRAM" --plan any -n 9 --folder small > out
+
+# If the list can't be printed, the sheets stay.
+exits_with 1 "$PROGRAM" --plan any -n 9 --folder unlisted >&-
+diff -r small unlisted
+
+mkfifo pipe
+exec 3<> pipe 4> pipe 3<&-
+exits_with 141 "$PROGRAM" --plan any -n 9 --folder unread >&4
+diff -r small unread
