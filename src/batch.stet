@@ -18,8 +18,34 @@ NamesTaken is Shown {
 type Written { file: NewFile, stat: io.Stat }
 
 pub fn save_all(path: Path, files: [NewFile]) {
+  // Nothing is written in place, or renamed over another file.
+  claim never uses files except [
+    files.read,
+    io.Folder.open_or_create,
+    io.Folder.stage,
+    io.Folder.rename_new,
+    io.Folder.remove,
+  ]
+
+  // Only two things are removed: this run's draft, and a file that was just found to be its own.
+  claim before io.Folder.remove(_, removed, _) {
+    last io.Folder.stage(at: removed) returned _ or last is_at(name: removed) returned true
+  }
+
+  // Nothing is written once a name has been found taken, and no failed save passes for success.
+  claim before io.Folder.stage(_, _, _, _, _, _, _) { io.Folder.exists never returned true }
+  claim if succeeds {
+    save_one.calls.size == files.size
+      and io.Folder.stage never failed
+      and io.Folder.rename_new never failed
+  }
+
   folder = io.Folder.open_or_create(path)
-  taken = files.filter(file => folder.exists(file.name)).map(file => folder.name_of(file.name))
+  var taken = List<Text>()
+  for file in files {
+    if folder.exists(file.name) { taken.push(folder.name_of(file.name)) }
+  }
+
   if not taken.is_empty() { fail NamesTaken { paths: taken } }
 
   var written = List<Written>()

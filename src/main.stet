@@ -92,6 +92,16 @@ fn is_one_file(out: Path?, key: Path?) -> Bool {
 }
 
 fn run_plan(wishes: [plan.Wish], start: puzzle.Number, count: TankCount, folder: Path?) {
+  // The list is only printed once the sheets are saved, and nothing touches them after that.
+  claim before io.with_stdout(_) { folder is none or batch.save_all returned _ }
+  claim before batch.save_all(_, _) { io.with_stdout never called }
+  claim never uses files except [batch.save_all]
+
+  // The sheets and the list are made from the same puzzles.
+  claim plan.choose.calls.size <= 1
+  claim before plan.sheets(saved) { last plan.choose returned chosen and saved == chosen }
+  claim before plan.listing(listed) { last plan.choose returned chosen and listed == chosen }
+
   lessons = plan.choose(wishes, start, count)
   if folder is some(path) { batch.save_all(path, plan.sheets(lessons)) }
   io.with_stdout(add => add(plan.listing(lessons)))

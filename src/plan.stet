@@ -40,8 +40,31 @@ OutOfNumbers is Shown {
   fn text(self) -> LogLine { "the puzzle numbers ran out before every lesson had one" }
 }
 
+spec fn is_as_asked(lessons: [Puzzle], wishes: [Wish], start: Int, count: Int) -> Bool {
+  lessons.size <= wishes.size and every at, lesson in lessons {
+    lesson.number >= start
+      and lesson.layout.size == count
+      and if wishes[at] is :only(level) { grade(lesson.outcome).level == level }
+  }
+}
+
 // Returns each lesson's puzzle.
 pub fn choose(wishes: [Wish], start: Number, count: TankCount) -> List<Puzzle> {
+  claim if succeeds {
+    result.size == wishes.size and is_as_asked(result, wishes, start, count)
+  }
+
+  // No puzzle is repeated, and no answer comes twice running.
+  claim if succeeds {
+    every later, lesson in result {
+      every earlier in 0..later { result[earlier].number < lesson.number }
+    }
+  }
+
+  claim if succeeds {
+    every at in 1..result.size { result[at - 1].answer() != result[at].answer() }
+  }
+
   var lessons = List<Puzzle>()
   for wish in wishes {
     lesson = if lessons.last() is some(previous) {
@@ -79,6 +102,12 @@ fn Wish.is_met_by(self, made: Puzzle) -> Bool {
 fn label(index: Size) -> Text { (index + 1).zero_pad(2) }
 
 pub fn sheets(lessons: [Puzzle]) -> List<NewFile> {
+  claim result.size == 2 * lessons.size
+  claim every at, lesson in lessons {
+    result[2 * at].contents == sheet.question(lesson)
+      and result[2 * at + 1].contents == sheet.key(lesson)
+  }
+
   var files = List<NewFile>()
   for index, made in lessons {
     files.push(NewFile { name: "puzzle-{label(index)}.svg", contents: sheet.question(made) })
