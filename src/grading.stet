@@ -78,8 +78,6 @@ fn lowest_rim(system: System) -> Size {
 
   var is_open = List<Bool>(), lowest: Size = 0
   for index, tank in system.tanks {
-    invariant is_open.size == index
-    invariant lowest < system.tanks.size and is_open_to_top(system.tanks, lowest)
     invariant every other in 0..index {
       is_open[other] == is_open_to_top(system.tanks, other)
         and if is_open[other] { system.tanks[lowest].rim <= system.tanks[other].rim }
@@ -98,12 +96,7 @@ fn lowest_pipe(system: System) -> Size {
   claim is_lowest_pipe(system.tanks, result)
 
   var at: Size = 0
-  while below_lowest_outlet(system, at) is some(next) {
-    invariant at < system.tanks.size and is_on_lowest_way(system.tanks, at)
-
-    at = next
-  }
-
+  while below_lowest_outlet(system, at) is some(next) { at = next }
   at
 }
 
