@@ -1,7 +1,10 @@
 # Notes
 
 ## Open questions about the spec
-None.
+- The ticket for favorites doesn't say what happens when one would break rule 9. The rule is kept:
+  the search steers around the favorites, and a plan whose favorites break it by themselves is
+  refused. Should the teacher be allowed to ask for one puzzle twice, or for two in a row that have
+  the same answer letter?
 
 ## Rules that must always hold
 1. The water poured in equals the water held, exactly.
@@ -11,7 +14,9 @@ None.
 5. No two outlets or rims are too close in height to tell apart on paper.
 6. The picture shows the system that the key solves, with nothing crossed or hidden.
 7. The same puzzle number and tank count always give the same puzzle and key.
-8. Every lesson has the level that was asked for, and its line is true of the sheets saved for it.
+8. Every lesson has the level that was asked for, or if it's a favorite, exactly the puzzle that was
+   asked for, in the place where it was put. Its line is true of the sheets saved for it, which are
+   byte for byte what its number and tank count give by themselves.
 9. A plan never repeats a puzzle, and never gives the same answer letter twice running.
 10. A plan never replaces, changes or removes a file that it didn't make, even one that appears
     while it runs.
@@ -35,8 +40,14 @@ None.
   If a name can't be looked up to compare it, the key isn't written either, and the run fails.
 - A puzzle is easy if the lowest rim and the lowest pipe both guess its answer. It's hard if neither
   does, and the water ends above every plugged outlet. Any other is medium. No sheet shows its level.
-- A plan has 1 to 30 lessons. Each gets the lowest number that has its level, from the starting
-  number for the first, and after that above the last lesson's and with another answer letter.
+- A plan has 1 to 30 lessons, counting its favorites. A favorite is a word of the digits 0 to 9
+  alone, from 0 to 2^63 - 1, whose leading zeros don't matter. It may be below the starting number.
+- Each other lesson gets the lowest number that fits, from the starting number for the first, and
+  after that above the last one that the search found. A number fits if it has the lesson's level,
+  isn't a favorite anywhere in the plan, and has another answer letter than the lesson before, and
+  than the lesson after if that's a favorite.
+- A plan can't be made if it has one favorite twice, or two in a row with the same answer letter.
+  It names the first two such lessons, before any search, saves nothing and exits with 1.
 - A plan saves nothing if the numbers run out, or if a name that it needs is taken.
 - If a save fails, the plan removes the sheets that it saved. A sheet that someone has edited or
   replaced since then is theirs, and stays. So do the folders that the plan made.
