@@ -1,4 +1,5 @@
-// Chooses a puzzle for each of a run of lessons, at the levels that the teacher asks for.
+// Chooses a puzzle for each of a run of lessons, at the level or by the number that the teacher
+// asks for.
 import ./batch { NewFile }
 import ./grading { Grade, Level, grade }
 import ./growth { TankCount }
@@ -7,7 +8,7 @@ import ./sheet
 
 const max_lessons = 30
 
-pub type Wish = any_level | only(Level)
+pub type Wish = any_level | only(Level) | favorite(Number)
 
 pub type BadPlan = empty_word | unknown_word(Text) | too_many_words
 
@@ -40,11 +41,27 @@ OutOfNumbers is Shown {
   fn text(self) -> LogLine { "the puzzle numbers ran out before every lesson had one" }
 }
 
+// Two favorites that can't both stand where they are, by their lessons' indexes.
+pub data Clash { earlier: Size, later: Size, likeness: Likeness }
+pub type Likeness = same_puzzle(Number) | same_answer(Char)
+
+Clash is Shown {
+  fn text(self) -> LogLine {
+    both: LogLine = "lessons {label(@earlier)} and {label(@later)}"
+    match @likeness {
+      :same_puzzle(number) => "{both} are both puzzle {number}, but a plan never repeats a puzzle"
+      :same_answer(letter) => "{both} both have answer {letter}, which can't come twice running"
+    }
+  }
+}
+
 spec fn is_as_asked(lessons: [Puzzle], wishes: [Wish], start: Int, count: Int) -> Bool {
   lessons.size <= wishes.size and every at, lesson in lessons {
-    lesson.number >= start
-      and lesson.layout.size == count
-      and if wishes[at] is :only(level) { grade(lesson.outcome).level == level }
+    lesson.layout.size == count and match wishes[at] {
+      :any_level => lesson.number >= start
+      :only(level) => lesson.number >= start and grade(lesson.outcome).level == level
+      :favorite(number) => lesson.number == number
+    }
   }
 }
 
@@ -54,10 +71,21 @@ pub fn choose(wishes: [Wish], start: Number, count: TankCount) -> List<Puzzle> {
     result.size == wishes.size and is_as_asked(result, wishes, start, count)
   }
 
+  // The search only goes up.
+  claim if succeeds {
+    every later, lesson in result {
+      every earlier in 0..later {
+        wishes[earlier] is :favorite(_)
+          or wishes[later] is :favorite(_)
+          or result[earlier].number < lesson.number
+      }
+    }
+  }
+
   // No puzzle is repeated, and no answer comes twice running.
   claim if succeeds {
     every later, lesson in result {
-      every earlier in 0..later { result[earlier].number < lesson.number }
+      every earlier in 0..later { result[earlier].number != lesson.number }
     }
   }
 
@@ -65,26 +93,65 @@ pub fn choose(wishes: [Wish], start: Number, count: TankCount) -> List<Puzzle> {
     every at in 1..result.size { result[at - 1].answer() != result[at].answer() }
   }
 
-  var lessons = List<Puzzle>()
-  for wish in wishes {
-    lesson = if lessons.last() is some(previous) {
-      first_fit(wish, number_after(previous.number), count, unlike: previous.answer())
-    } else {
-      first_fit(wish, start, count, unlike: none)
+  check_favorites(wishes, count)
+
+  var lessons = List<Puzzle>(), last_found: Number? = none
+  for index, wish in wishes {
+    if wish is :favorite(number) {
+      lessons.push(puzzle.make(number, count))
+      continue
     }
 
+    from = if last_found is some(number) { number_after(number) } else { start }
+    unlike = (lessons.last()?.answer(), favorite_answer(wishes, index + 1, count))
+    lesson = first_fit(wishes, index, from, count, unlike)
+    last_found = lesson.number
     lessons.push(lesson)
   }
 
   lessons
 }
 
-// Returns the first puzzle, from `start` up, that meets the wish and whose answer isn't `unlike`.
-fn first_fit(wish: Wish, start: Number, count: TankCount, unlike: Char?) -> Puzzle {
+// Fails if the favorites alone would repeat a puzzle, or give one answer twice running.
+fn check_favorites(wishes: [Wish], count: TankCount) {
+  for index, wish in wishes {
+    :favorite(number) = wish else continue
+    if wishes[..index].find(wish) is some(earlier) {
+      fail Clash { earlier, later: index, likeness: :same_puzzle(number) }
+    }
+
+    answer = puzzle.make(number, count).answer()
+    if index > 0 and favorite_answer(wishes, index - 1, count) == answer {
+      fail Clash { earlier: index - 1, later: index, likeness: :same_answer(answer) }
+    }
+  }
+}
+
+// Returns none unless there's a lesson at this index, and it's a favorite.
+fn favorite_answer(wishes: [Wish], index: Int, count: TankCount) -> Char? {
+  some(:favorite(number)) = wishes.get(index) else return none
+  puzzle.make(number, count).answer()
+}
+
+// Returns the first puzzle, from `start` up, that meets the wish at `index`, isn't one of the
+// favorites, and has neither of the answers in `unlike`.
+fn first_fit(
+  wishes: [Wish],
+  index: Size,
+  start: Number,
+  count: TankCount,
+  unlike: (Char?, Char?),
+) -> Puzzle {
   var number = start
   loop {
     made = puzzle.make(number, count)
-    if wish.is_met_by(made) and made.answer() != unlike { return made }
+    if wishes[index].is_met_by(made)
+        and not wishes.has(:favorite(number))
+        and made.answer() != unlike.0
+        and made.answer() != unlike.1 {
+      return made
+    }
+
     number = number_after(number)
   }
 }
@@ -95,6 +162,7 @@ fn Wish.is_met_by(self, made: Puzzle) -> Bool {
   match self {
     :any_level => true
     :only(level) => grade(made.outcome).level == level
+    :favorite(number) => made.number == number
   }
 }
 

@@ -27,6 +27,62 @@ test "the last number can be used, but there's none after it" {
   }
 }
 
+// With 9 tanks, the answers from puzzle 0 up are A, H, B, D, H, B, G, F, A, B, F, E and G.
+fn numbers_for(wishes: [Wish], start: Number) -> List<Int> {
+  choose(wishes, start, 9).map(lesson => lesson.number)
+}
+
+test "a favorite doesn't move the search" {
+  expect numbers_for([:favorite(100), :any_level], 1) == [100, 1]
+  expect numbers_for([:any_level, :favorite(0), :any_level], 5) == [5, 0, 6]
+}
+
+test "the search skips a favorite, wherever it stands" {
+  expect numbers_for([:favorite(2), :any_level, :any_level], 1) == [2, 1, 3]
+  expect numbers_for([:any_level, :any_level, :favorite(1)], 1) == [2, 3, 1]
+}
+
+test "the search skips the answers of the favorites on either side" {
+  expect numbers_for([:favorite(4), :any_level], 1) == [4, 2]
+  expect numbers_for([:any_level, :favorite(4)], 1) == [2, 4]
+  expect numbers_for([:favorite(4), :any_level, :favorite(5)], 1) == [4, 3, 5]
+}
+
+test "an answer may come again once a lesson is in between" {
+  expect numbers_for([:favorite(4), :any_level, :any_level], 0) == [4, 0, 1]
+  expect numbers_for([:any_level, :favorite(2), :favorite(3), :any_level], 1) == [1, 2, 3, 4]
+  expect numbers_for([:any_level, :any_level, :favorite(4)], 1) == [1, 2, 4]
+  expect numbers_for([:favorite(1), :favorite(2), :favorite(4)], 0) == [1, 2, 4]
+}
+
+test "refuses favorites that repeat a puzzle, or an answer twice running" {
+  expect numbers_for([:favorite(7), :favorite(7)], 0) fails Clash {
+    earlier: 0,
+    later: 1,
+    likeness: :same_puzzle(7),
+  }
+
+  expect numbers_for([:favorite(7), :any_level, :favorite(7)], 0) fails Clash {
+    earlier: 0,
+    later: 2,
+    likeness: :same_puzzle(7),
+  }
+
+  expect numbers_for([:any_level, :favorite(1), :favorite(4)], 0) fails Clash {
+    earlier: 1,
+    later: 2,
+    likeness: :same_answer('H'),
+  }
+}
+
+test "favorites need no numbers after the last, but may take the last from the search" {
+  last = Int.max_value()  // Its answer is G.
+  expect numbers_for([:any_level, :favorite(0), :favorite(1)], last) == [last, 0, 1]
+  expect numbers_for([:favorite(last), :any_level], 0) == [last, 0]
+  expect numbers_for([:any_level, :favorite(0), :favorite(last)], last) fails OutOfNumbers {}
+  expect numbers_for([:any_level, :favorite(6)], last) fails OutOfNumbers {}
+}
+
 // Works out a plan's list as a pupil would, from the question sheets and the model.
 fn listing_by_model(words: [Str], start: Number, count: TankCount) -> Text {
   var lines = List<Text>(), last_answer = "", number = start
