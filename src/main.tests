@@ -148,6 +148,8 @@ test "refuses a wrong plan, and saves nothing" with scenarios {
     ("--plan easy --number 1 --key key.svg", "--key"),
     ("--plan easy --out puzzle.svg", "--out"),
     ("--plan easy,tough --folder week", "tough"),
+    ("--plan easy,9223372036854775808 --number 1", "9223372036854775808"),
+    ("--plan 100,+5", "+5"),
     ("--folder week", "--folder needs --plan"),
   )
 
@@ -255,5 +257,80 @@ test "of two plans that go to one folder at once, one gets all of it" with scena
       "--plan any -n 9 -t 6 --folder week",
       "--plan any,any -n 20 -t 6 --folder week",
     )
+  })
+}
+
+test "a plan may have nothing but favorites" with scenarios {
+  with_tool(() => {
+    expect run_command("--plan 100,9,4").stdout == """
+      01. Puzzle 100, 9 tanks, hard: answer J, lowest rim D, lowest pipe G
+      02. Puzzle 9, 9 tanks, medium: answer B, lowest rim H, lowest pipe A
+      03. Puzzle 4, 9 tanks, easy: answer H, lowest rim H, lowest pipe H
+
+      """
+  })
+}
+
+test "a favorite may stand anywhere, and be above or below the search" with scenarios {
+  with_tool(() => {
+    expect run_command("--plan any,3,any --number 20").stdout == """
+      01. Puzzle 20, 9 tanks, medium: answer A, lowest rim A, lowest pipe E
+      02. Puzzle 3, 9 tanks, medium: answer D, lowest rim D, lowest pipe A
+      03. Puzzle 21, 9 tanks, medium: answer E, lowest rim E, lowest pipe C
+
+      """
+
+    expect run_command("--plan 1026,easy,51 --number 0 --tanks 6").stdout == """
+      01. Puzzle 1026, 6 tanks, hard: answer B, lowest rim F, lowest pipe F
+      02. Puzzle 0, 6 tanks, easy: answer E, lowest rim E, lowest pipe E
+      03. Puzzle 51, 6 tanks, hard: answer C, lowest rim F, lowest pipe A
+
+      """
+
+    expect run_command("--plan 9223372036854775807,007,easy,0 --number 4").stdout == """
+      01. Puzzle 9223372036854775807, 9 tanks, easy: answer G, lowest rim G, lowest pipe G
+      02. Puzzle 7, 9 tanks, easy: answer F, lowest rim F, lowest pipe F
+      03. Puzzle 4, 9 tanks, easy: answer H, lowest rim H, lowest pipe H
+      04. Puzzle 0, 9 tanks, medium: answer A, lowest rim A, lowest pipe F
+
+      """
+  })
+}
+
+test "a favorite's sheets are saved under its lesson's names" with scenarios {
+  with_tool(() => {
+    result = run_command("--plan easy,100,medium --number 1 --folder week")
+    expect result.exit_code == 0 and result.stdout == """
+      01. Puzzle 4, 9 tanks, easy: answer H, lowest rim H, lowest pipe H
+      02. Puzzle 100, 9 tanks, hard: answer J, lowest rim D, lowest pipe G
+      03. Puzzle 6, 9 tanks, medium: answer G, lowest rim G, lowest pipe B
+
+      """
+
+    expect run_command("--plan 500 --folder week") == CommandResult {
+      exit_code: 1,
+      stderr: "barrels: nothing was saved, since these are already there: "
+        + "week/puzzle-01.svg week/key-01.svg\n",
+    }
+
+    expect io.list_names("week").size == 6
+    for index, number in [4, 100, 6] {
+      question = run_command("--number {number} --key key.svg").stdout
+      expect read_file("week/puzzle-0{index + 1}.svg") == question
+      expect read_file("week/key-0{index + 1}.svg") == read_file("key.svg")
+    }
+  })
+}
+
+test "a plan whose favorites clash says why, and saves nothing" with scenarios {
+  (words, why): (Text, Text) = each(
+    ("7,easy,007", "lessons 01 and 03 are both puzzle 7, but a plan never repeats a puzzle"),
+    ("easy,5,9", "lessons 02 and 03 both have answer B, which can't come twice running"),
+  )
+
+  with_tool(() => {
+    expect run_command("--plan {words} --folder week")
+      == CommandResult { exit_code: 1, stderr: "barrels: {why}\n" }
+    expect not io.exists("week")
   })
 }

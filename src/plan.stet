@@ -16,7 +16,8 @@ BadPlan is Shown {
   fn text(self) -> LogLine {
     match self {
       :empty_word => "--plan has an empty word"
-      :unknown_word(word) => "--plan takes easy, medium, hard or any, and not {word}"
+      :unknown_word(word) =>
+        "--plan takes easy, medium, hard, any or a puzzle number, and not {word}"
       :too_many_words => "--plan takes at most {max_lessons} words"
     }
   }
@@ -32,6 +33,7 @@ pub fn parse(words: Str) -> List<Wish> {
 fn parse_word(word: Str) -> Wish {
   if word == "" { fail BadPlan.empty_word }
   if word == "any" { return :any_level }
+  if word.parse_digits(10) is some(number) { return :favorite(number) }
   :only(Level.from_name(word) else fail BadPlan.unknown_word(word))
 }
 

@@ -17,6 +17,25 @@ test "refuses an unknown word" {
   expect parse("easy,{word}") fails BadPlan.unknown_word(unknown) and unknown == word
 }
 
+test "reads a favorite's number, whatever zeros lead it" (number: Number, zeros: u8) {
+  expect parse("easy,{"0".repeat(zeros)}{number}") == [:only(:easy), :favorite(number)]
+}
+
+test "a favorite is from 0 to the last number, and counts toward the 30 words" {
+  expect parse("0,000,9223372036854775807")
+    == [:favorite(0), :favorite(0), :favorite(Int.max_value())]
+  expect parse("any,".repeat(29) + "7").size == 30
+  expect parse("any,".repeat(30) + "7") fails BadPlan.too_many_words
+}
+
+test "any other way to write a number is an unknown word" {
+  too_large = ["9223372036854775808", "18446744073709551621", "9".repeat(40)]
+  for word in too_large[..]
+      + ["+5", "-5", "-0", "1.5", "1e3", "0x10", "1_000", " 5", "5 ", "٥", "５"] {
+    expect parse("100,{word}") fails BadPlan.unknown_word(unknown) and unknown == word
+  }
+}
+
 test "the last number can be used, but there's none after it" {
   last = Int.max_value()
   level = grade(puzzle.make(last, 9).outcome).level
