@@ -102,32 +102,66 @@ test "favorites need no numbers after the last, but may take the last from the s
   expect numbers_for([:any_level, :favorite(6)], last) fails OutOfNumbers {}
 }
 
-// Works out a plan's list as a pupil would, from the question sheets and the model.
-fn listing_by_model(words: [Str], start: Number, count: TankCount) -> Text {
-  var lines = List<Text>(), last_answer = "", number = start
-  while words.get(lines.size) is some(word) {
-    svg = sheet.question(puzzle.make(number, count))
-    tanks = tanks_as_drawn(svg)
-    letters = vessels(svg).map(vessel => letter_in(svg, vessel))
-    (level, answer) = (model.level_of(tanks), letters[model.predict(tanks).overflowing])
-    if (word == "any" or word == level) and answer != last_answer {
-      place = "{lines.size + 1}".pad_start(2, '0')
-      rim = letters[model.guess_lowest_rim(tanks)]
-      pipe = letters[model.guess_lowest_pipe(tanks)]
-      guesses = "lowest rim {rim}, lowest pipe {pipe}"
-      lines.push("{place}. Puzzle {number}, {count} tanks, {level}: answer {answer}, {guesses}\n")
-      last_answer = answer
+// What a pupil would work out about a puzzle, from its question sheet and the model.
+type Reading { number: Number, level: Text, answer: Text, guesses: Text }
+
+fn read_by_model(number: Number, count: TankCount) -> Reading {
+  svg = sheet.question(puzzle.make(number, count))
+  tanks = tanks_as_drawn(svg)
+  letters = vessels(svg).map(vessel => letter_in(svg, vessel))
+  rim = letters[model.guess_lowest_rim(tanks)]
+  pipe = letters[model.guess_lowest_pipe(tanks)]
+  Reading {
+    number,
+    level: model.level_of(tanks),
+    answer: letters[model.predict(tanks).overflowing],
+    guesses: "lowest rim {rim}, lowest pipe {pipe}",
+  }
+}
+
+// Whether the lessons that are filled in so far repeat a puzzle, or an answer twice running.
+fn has_repeat(places: [Reading?]) -> Bool {
+  numbers = places.filter_map(place => place?.number)
+  for at in 1..places.size {
+    if places[at] is some(lesson) and places[at - 1]?.answer == lesson.answer { return true }
+  }
+
+  Set.of(numbers).size < numbers.size
+}
+
+// Puts the favorites in their places, and then tries one number after another in the first gap.
+// Returns none if the plan can't be made.
+fn listing_by_model(words: [Str], start: Number, count: TankCount) -> Text? {
+  var places = words.map(word => word.to_int().map(number => read_by_model(number, count)))
+  if has_repeat(places) { return none }
+
+  var number = start
+  while places.find_where(place => place is none) is some(gap) {
+    tried = read_by_model(number, count)
+    places[gap] = tried
+    if (words[gap] != "any" and words[gap] != tried.level) or has_repeat(places) {
+      places[gap] = none
     }
 
     number += 1
   }
 
-  lines.join("")
+  var lines = ""
+  for at, place in places {
+    lesson = place else panic("every gap was filled")
+    heading = "{"{at + 1}".pad_start(2, '0')}. Puzzle {lesson.number}, {count} tanks"
+    lines.add("{heading}, {lesson.level}: answer {lesson.answer}, {lesson.guesses}\n")
+  }
+
+  lines
 }
 
 fn check_against_model(words: Str, start: Number, count: TankCount) {
-  expect listing(choose(parse(words), start, count))
-    == listing_by_model(words.split(',').list(), start, count)
+  if listing_by_model(words.split(',').list(), start, count) is some(expected) {
+    expect listing(choose(parse(words), start, count)) == expected
+  } else {
+    expect choose(parse(words), start, count) fails Clash { .. }
+  }
 }
 
 test "a plan's list is the model's" (start: u32, count: TankCount) {
@@ -137,4 +171,25 @@ test "a plan's list is the model's" (start: u32, count: TankCount) {
 test "so is a list with hard lessons, and one of the greatest length" {
   check_against_model("hard,hard,any,hard", 0, 8)
   check_against_model("easy,easy,any,medium,medium,".repeat(6).trim_suffix(","), 0, 6)
+}
+
+// These favorites are close to where the search starts, so that they often get in its way, and in
+// each other's.
+type Nearby = Int where 0 <= it <= 7
+type Word = easy | medium | anything | number(Nearby)
+type Words = List<Word> where 1 <= it.size <= 5
+
+test "so is a list with favorites" (words: Words, start: Nearby) {
+  written = words.map(word => match word {
+    :easy => "easy"
+    :medium => "medium"
+    :anything => "any"
+    :number(number) => "{number}"
+  })
+
+  check_against_model(written.join(","), start, 6)
+}
+
+test "so is a list whose hard favorite is the first that the search would find" {
+  check_against_model(each("hard,100", "100,hard", "hard,4,100"), 90, 9)
 }
