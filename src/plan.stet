@@ -25,6 +25,17 @@ BadPlan is Shown {
 
 // Reads words that are joined by commas, one for each lesson.
 pub fn parse(words: Str) -> List<Wish> {
+  // Each word that's a number asks for that puzzle in its own place, and no other word does.
+  claim if succeeds {
+    result.size == words.split(',').list().size and every at, word in words.split(',').list() {
+      if result[at] is :favorite(number) {
+        word.parse_digits(10) == number
+      } else {
+        word.parse_digits(10) is none
+      }
+    }
+  }
+
   wishes = words.split(',').map(word => parse_word(word))
   if wishes.size > max_lessons { fail BadPlan.too_many_words }
   wishes
@@ -67,11 +78,32 @@ spec fn is_as_asked(lessons: [Puzzle], wishes: [Wish], start: Int, count: Int) -
   }
 }
 
+// Whether two favorites are one puzzle, or are neighbors with one answer.
+spec fn do_favorites_clash(wishes: [Wish], count: TankCount) -> Bool {
+  any later, wish in wishes {
+    any earlier in 0..later {
+      wishes[earlier] is :favorite(first)
+        and wish is :favorite(second)
+        and (first == second
+          or (earlier + 1 == later
+            and puzzle.make(first, count).answer() == puzzle.make(second, count).answer()))
+    }
+  }
+}
+
 // Returns each lesson's puzzle.
 pub fn choose(wishes: [Wish], start: Number, count: TankCount) -> List<Puzzle> {
   claim if succeeds {
     result.size == wishes.size and is_as_asked(result, wishes, start, count)
   }
+
+  // Each lesson, favorite or not, has the puzzle that its number gives by itself.
+  claim if succeeds {
+    every lesson in result { lesson == puzzle.make(lesson.number, count) }
+  }
+
+  // A plan is refused for its favorites just when they can't all have their places.
+  claim (fails Clash) == do_favorites_clash(wishes, count)
 
   // The search only goes up.
   claim if succeeds {
@@ -95,18 +127,34 @@ pub fn choose(wishes: [Wish], start: Number, count: TankCount) -> List<Puzzle> {
     every at in 1..result.size { result[at - 1].answer() != result[at].answer() }
   }
 
-  check_favorites(wishes, count)
-
+  favorites = make_favorites(wishes, count)
   var lessons = List<Puzzle>(), last_found: Number? = none
   for index, wish in wishes {
-    if wish is :favorite(number) {
-      lessons.push(puzzle.make(number, count))
+    invariant lessons.size == index and is_as_asked(lessons, wishes, start, count)
+    invariant if last_found is some(found) { found >= start }
+    invariant every at, lesson in lessons {
+      if wishes[at] is not :favorite(_) {
+        last_found is some(found)
+          and lesson.number <= found
+          and not wishes.has(:favorite(lesson.number))
+      }
+    }
+
+    invariant every at in 1..lessons.size { lessons[at - 1].answer() != lessons[at].answer() }
+
+    // The next favorite has been allowed for.
+    invariant if lessons.last() is some(previous) and favorites.get(index) is some(next) {
+      previous.answer() != next.answer()
+    }
+
+    if favorites.get(index) is some(favorite) {
+      lessons.push(favorite)
       continue
     }
 
     from = if last_found is some(number) { number_after(number) } else { start }
-    unlike = (lessons.last()?.answer(), favorite_answer(wishes, index + 1, count))
-    lesson = first_fit(wishes, index, from, count, unlike)
+    unlike = (lessons.last()?.answer(), favorites.get(index + 1)?.answer())
+    lesson = first_fit(wish, wishes, from, count, unlike)
     last_found = lesson.number
     lessons.push(lesson)
   }
@@ -114,32 +162,49 @@ pub fn choose(wishes: [Wish], start: Number, count: TankCount) -> List<Puzzle> {
   lessons
 }
 
-// Fails if the favorites alone would repeat a puzzle, or give one answer twice running.
-fn check_favorites(wishes: [Wish], count: TankCount) {
+spec fn are_favorites_of(favorites: Map<Int, Puzzle>, wishes: [Wish], count: TankCount) -> Bool {
+  every at, wish in wishes { favorites.has(at) == (wish is :favorite(_)) }
+    and every at, made in favorites {
+      0 <= at < wishes.size
+        and wishes[at] == :favorite(made.number)
+        and made.layout.size == count
+        and made == puzzle.make(made.number, count)
+        and if favorites.get(at - 1) is some(previous) { previous.answer() != made.answer() }
+    }
+}
+
+// Returns the favorites by their lessons' indexes. Fails if they alone would repeat a puzzle, or
+// give one answer twice running.
+fn make_favorites(wishes: [Wish], count: TankCount) -> Map<Int, Puzzle> {
+  claim fails == do_favorites_clash(wishes, count)
+  claim if succeeds { are_favorites_of(result, wishes, count) }
+
+  var favorites = Map<Int, Puzzle>()
   for index, wish in wishes {
+    invariant are_favorites_of(favorites, wishes[..index], count)
+    invariant not do_favorites_clash(wishes[..index], count)
+
     :favorite(number) = wish else continue
     if wishes[..index].find(wish) is some(earlier) {
       fail Clash { earlier, later: index, likeness: :same_puzzle(number) }
     }
 
-    answer = puzzle.make(number, count).answer()
-    if index > 0 and favorite_answer(wishes, index - 1, count) == answer {
-      fail Clash { earlier: index - 1, later: index, likeness: :same_answer(answer) }
+    made = puzzle.make(number, count)
+    if favorites.get(index - 1)?.answer() == made.answer() {
+      fail Clash { earlier: index - 1, later: index, likeness: :same_answer(made.answer()) }
     }
+
+    favorites[index] = made
   }
+
+  favorites
 }
 
-// Returns none unless there's a lesson at this index, and it's a favorite.
-fn favorite_answer(wishes: [Wish], index: Int, count: TankCount) -> Char? {
-  some(:favorite(number)) = wishes.get(index) else return none
-  puzzle.make(number, count).answer()
-}
-
-// Returns the first puzzle, from `start` up, that meets the wish at `index`, isn't one of the
-// favorites, and has neither of the answers in `unlike`.
+// Returns the first puzzle, from `start` up, that meets the wish, isn't a favorite among `wishes`,
+// and has neither of the answers in `unlike`.
 fn first_fit(
+  wish: Wish,
   wishes: [Wish],
-  index: Size,
   start: Number,
   count: TankCount,
   unlike: (Char?, Char?),
@@ -147,7 +212,7 @@ fn first_fit(
   var number = start
   loop {
     made = puzzle.make(number, count)
-    if wishes[index].is_met_by(made)
+    if wish.is_met_by(made)
         and not wishes.has(:favorite(number))
         and made.answer() != unlike.0
         and made.answer() != unlike.1 {
