@@ -18,14 +18,16 @@ import ./sheet
 // - medium: all the rest
 // - any: whichever comes
 // For a week: barrels --plan easy,easy,medium,medium,hard --folder week1
+// A number in place of a level puts that very puzzle in the plan, as a favorite:
+// barrels --plan easy,100,medium --number 1
 //
 data Options {
   number: puzzle.Number?,  // which puzzle to make (a random one if it's left out)
-  tanks: TankCount = 9,    // how many tanks
-  out: cli.File?,          // save the puzzle here, and don't print it
-  key: cli.File?,          // save the answer key here
-  plan: Text?,             // plan 1 to 30 lessons, with a level for each, joined by commas
-  folder: cli.File?,       // save the plan's sheets here, as puzzle-01.svg, key-01.svg and so on
+  tanks: TankCount = 9,  // how many tanks
+  out: cli.File?,  // save the puzzle here, and don't print it
+  key: cli.File?,  // save the answer key here
+  plan: Text?,  // plan 1 to 30 lessons, with a level or a number for each, joined by commas
+  folder: cli.File?,  // save the plan's sheets here, as puzzle-01.svg, key-01.svg and so on
 }
   where plan is none or (out is none and key is none), "--plan can't be used with --out or --key",
     folder is none or plan is not none, "--folder needs --plan"

@@ -161,7 +161,7 @@ test "refuses a wrong plan, and saves nothing" with scenarios {
   })
 }
 
-test "the help explains the levels, and shows a week's plan" with scenarios {
+test "the help explains the levels, and shows a week's plan and a favorite" with scenarios {
   with_tool(() => {
     help = run_command("--help").stdout
     for words in [
@@ -169,6 +169,7 @@ test "the help explains the levels, and shows a week's plan" with scenarios {
       "lowest pipe",
       "every plug",
       "--plan easy,easy,medium,medium,hard",
+      "--plan easy,100,medium",
     ] {
       expect help.contains(words)
     }
