@@ -41,3 +41,43 @@ README.md or NOTES.md names each of these gaps. All were seen, and the worst is 
 - If a disk error comes just as a draft is created, the plan fails as it should, but leaves that
   empty hidden draft without saying so.
 - `--folder missing/../week` fails with "access is denied", and saves nothing.
+
+## 2027-01-07, at 62d6960: one slight bug
+
+This review looked where the one above didn't. That one's five gaps still await the owner, and
+weren't tried again.
+
+### Bug
+1. **Both sheets can go to one terminal.** At a terminal, run `tmp/main -n 1 --key /dev/tty`.
+   - **Right answer:** print the puzzle alone, say that the key wasn't saved, and exit with 1.
+     NOTES.md refuses both sheets to one file "by any name, link or redirection, and for one pipe or
+     device too". `--key "$(tty)"`, `--key /dev/stdout` and `--key /dev/stderr` are all refused there.
+   - **What it did:** printed the puzzle and then the key, with no warning, and exited with 0.
+   - Nothing is lost, and few people would type it. The owner may prefer an exception in NOTES.md.
+
+### What was tried
+- **Rare layouts.** 70,000 puzzles, numbers 500000 to 509999 at every size, were read back from their
+  SVG. No two were alike, none took over 0.2 seconds, and no question held its key's water or its
+  level. Every pipe ran downhill into its own tank, and every plug touched just one pipe. Water stood
+  behind the right plugs, and streams ran in just the pipes that carry them. A separate solver
+  matched every answer, level and total, and pulling out the plugs always changed the answer.
+- **Real text.** Chromium measured the text of 1,082 sheets, among them those with the most steps, the
+  longest lines and the longest number. None overlapped or left the page. Four were looked at, two
+  of them in gray and two in a wider font. A question printed to one Letter page at full size.
+- **Options.** Joined, repeated and missing values, `-` as a name, and odd ways to write `--number`.
+- **One puzzle's files.** Named pipes, `>(…)`, numbered descriptors, closed streams, a terminal, hard
+  links, private modes, the longest name, and saving over an earlier pair.
+- **Plans.** One inside another's folder, and a folder that's moved, replaced or removed during the
+  search or the save. Failed saves with few descriptors, on a disk with no safe rename (imitated with
+  strace), and while a sheet was read, linked or made private. Nobody else's file was harmed.
+  30 hard lessons took at most 21 seconds at any size, and 400 random starts were all different.
+
+### Too small to count
+- `--out` and `--key` aren't saved as a pair. If the key's save fails, the new puzzle stands beside
+  the old key, and the run names the key and exits with 1. Two runs at once to the same two names
+  left one's puzzle with the other's key in 32 tries of 200. Each sheet shows its own number.
+- An option that's given twice takes its last value without a word, so `--plan easy --plan hard` is
+  one hard lesson.
+- A sheet that's only touched during a failing save counts as edited, and stays.
+- Without Helvetica, Arial or a font of their widths, text is a little wider. In DejaVu Sans the
+  wall's heights reach the page's edge, but can still be read.
