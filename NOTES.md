@@ -1,10 +1,7 @@
 # Notes
 
 ## Open questions about the spec
-- The ticket for favorites doesn't say what happens when one would break rule 9. The rule is kept:
-  the search steers around the favorites, and a plan whose favorites break it by themselves is
-  refused. Should the teacher be allowed to ask for one puzzle twice, or for two in a row that have
-  the same answer letter?
+None.
 
 ## Rules that must always hold
 1. The water poured in equals the water held, exactly.
@@ -19,7 +16,9 @@
    byte for byte what its number and tank count give by themselves.
 9. A plan never repeats a puzzle, and never gives the same answer letter twice running.
 10. A plan never replaces, changes or removes a file that it didn't make, even one that appears
-    while it runs.
+    while it runs. The one exception is a disk that has neither hard links nor a rename that refuses
+    a taken name. A plan still saves there, and a file that appears just as a sheet takes its name
+    can be lost.
 
 ## Other rules
 - An open outlet can no longer drain once the tank below has backed up to its height. From then on
