@@ -2,7 +2,7 @@
 import file_details
 import sim
 import system { FakeDisk }
-import server/scenarios { CommandResult, read_file, run_command, write_file }
+import server/scenarios { CommandResult, read_file, run_command, start_command, write_file }
 import ./reader
 
 fn with_tool(scene: fn()) { scenarios.run(main, autostart: false, scene) }
@@ -333,5 +333,24 @@ test "a plan whose favorites clash says why, and saves nothing" with scenarios {
     expect run_command("--plan {words} --folder week")
       == CommandResult { exit_code: 1, stderr: "barrels: {why}\n" }
     expect not io.exists("week")
+  })
+}
+
+// Waits for the command to end.
+fn result_of(process: scenarios.HostProcess) -> CommandResult {
+  exit_code = process.wait_for_exit(1h) else panic("the command never ended")
+  CommandResult { exit_code, stdout: process.stdout(), stderr: process.stderr() }
+}
+
+test "Ctrl-C while a plan saves leaves no sheet, so the plan can be run again" with scenarios {
+  arguments = "--plan {"any,".repeat(29)}any --number 1 --folder f"
+  with_tool(() => {
+    scenarios.set_disk_fault(:slow(100ms))
+    process = start_command(arguments)
+    expect scenarios.becomes_true(1m, () => read_file("f/key-01.svg") is not none)
+    process.signal(:int)
+    expect result_of(process) == CommandResult { exit_code: 130 }
+    expect io.list_names("f") == []
+    expect run_command(arguments).exit_code == 0
   })
 }
