@@ -2,6 +2,7 @@
 import file_details
 import sim
 import system { FakeDisk }
+import unix
 import server/scenarios { CommandResult, read_file, run_command, start_command, write_file }
 import ./reader
 
@@ -352,5 +353,68 @@ test "Ctrl-C while a plan saves leaves no sheet, so the plan can be run again" w
     expect result_of(process) == CommandResult { exit_code: 130 }
     expect io.list_names("f") == []
     expect run_command(arguments).exit_code == 0
+  })
+}
+
+// Runs the command, and calls `interrupt` just before that one of its file operations. Returns none
+// in place of what `interrupt` does if the command ends first.
+fn run_interrupted<R: Owned>(
+  arguments: Str,
+  operation: Int,
+  interrupt: concurrent fn(scenarios.HostProcess) -> R,
+) -> (CommandResult, R?) {
+  process = start_command(arguments)
+  sim.pause_at_file_operation(operation, 1m, () => result_of(process), _ => interrupt(process))
+}
+
+test "a plan that's stopped at any moment leaves all of its sheets or none" with scenarios {
+  signal: unix.SignalKind = each(:int, :term, :hup)
+  disk: Text = each("quick", "slow", "full")
+  operation = each(1..=50)
+  with_tool(() => {
+    write_file("week/notes", "mine")
+    if disk == "slow" { scenarios.set_disk_fault(:slow(1m), optional: true) }
+    if disk == "full" { leave_room_for_one_sheet() }
+    (result, seen) = run_interrupted("--plan any -n 9 -t 6 --folder week", operation, process => {
+      process.signal(signal)
+      io.list_names("week")
+    })
+
+    // The last case is past the last operation, so none was left out.
+    if operation == 50 { expect seen is none }
+    names_then = seen else return
+
+    expect result.exit_code == signal.exit_code() and result.stdout == ""
+    expect read_file("week/notes") == "mine"
+    all: List<Text> = ["key-01.svg", "notes", "puzzle-01.svg"]
+    names = io.list_names("week")
+    if names_then == all {
+      expect names == all
+    } else if names_then.any(name => name.starts_with(".key-01.svg")) {
+      // The last sheet may have been taking its name.
+      expect names == all or names == ["notes"]
+    } else {
+      expect names == ["notes"]
+    }
+  })
+}
+
+test "a stopped plan leaves alone a file that appears at any moment" with scenarios {
+  name = each("puzzle-01.svg", "key-01.svg")
+  operation = each(1..=50)
+  with_tool(() => {
+    io.make_folders("week")
+    (result, intrusion) = run_interrupted(
+      "--plan any,any -n 9 -t 6 --folder week",
+      operation,
+      process => {
+        write_file("week/{name}", "mine")
+        process.signal(:int)
+      },
+    )
+
+    if intrusion is none { return }
+    expect result.exit_code == 130 and read_file("week/{name}") == "mine"
+    expect io.list_names("week") == [name]
   })
 }
