@@ -19,6 +19,8 @@ None.
     while it runs. The one exception is a disk that has neither hard links nor a rename that refuses
     a taken name. A plan still saves there, and a file that appears just as a sheet takes its name
     can be lost.
+11. A plan that's interrupted once leaves all of its sheets or none, and its cleaning up harms nobody
+    else's file.
 
 ## Other rules
 - An open outlet can no longer drain once the tank below has backed up to its height. From then on
@@ -50,4 +52,7 @@ None.
 - A plan saves nothing if the numbers run out, or if a name that it needs is taken.
 - If a save fails, the plan removes the sheets that it saved. A sheet that someone has edited or
   replaced since then is theirs, and stays. So do the folders that the plan made.
+- A plan that gets SIGINT, SIGTERM or SIGHUP while it saves cleans up in the same way, however long
+  that takes, and says nothing. If its last sheet is already taking its name, they all stay, but
+  there's still no list. A signal that the run was started to ignore, as by `nohup`, stays ignored.
 - A plan's list is printed only once every sheet is saved. If it can't be printed, the sheets stay.

@@ -1,6 +1,7 @@
 // Saves a batch of new files in a folder, all or none, and leaves everyone else's files alone.
 import codec
 import io
+import tasks
 
 pub data NewFile { name: Text, contents: Text }
 
@@ -17,6 +18,7 @@ NamesTaken is Shown {
 // A file that this run wrote, as it was just before it got its name.
 type Written { file: NewFile, stat: io.Stat }
 
+// A cancel fails the save, unless the last file is already taking its name.
 pub fn save_all(path: Path, files: [NewFile]) {
   // Nothing is written in place, or renamed over another file.
   claim never uses files except [
@@ -51,8 +53,11 @@ pub fn save_all(path: Path, files: [NewFile]) {
   var written = List<Written>()
   for file in files {
     save_one(folder, file, edit written) catch e {
+      // `as_cleanup` gives up after 5 s, which a slow disk may need for one file.
       for own in written {
-        take_back(folder, own) catch left { report_left(folder, own.file, left) }
+        tasks.uncanceled(forever, () => take_back(folder, own)) catch left {
+          report_left(folder, own.file, left)
+        }
       }
 
       // The failure may name a draft, which would mean nothing to the user.
@@ -62,16 +67,20 @@ pub fn save_all(path: Path, files: [NewFile]) {
 }
 
 // `save_new` wouldn't do here. It can fail after the file has got its name, and then nothing would
-// say whose file that is.
+// say whose file that is. A cancel is only heeded between steps, so that none is left half done.
 fn save_one(folder: io.Folder, file: NewFile, edit written: List<Written>) {
   draft = hidden_name(file)
-  folder.stage(file.name, file.contents, at: draft)
+  tasks.uncanceled(forever, () => folder.stage(file.name, file.contents, at: draft))
   {
+    if not tasks.yield_now() { fail folder.error(draft, :canceled) }
     stat = folder.stat(draft) else fail folder.error(draft, :missing)
     written.push(Written { file, stat })
-    folder.rename_new(draft, file.name)
+    tasks.uncanceled(forever, () => folder.rename_new(draft, file.name))
   } catch e {
-    folder.remove(draft, durable: false) catch left { report_left(folder, file, left) }
+    tasks.uncanceled(forever, () => folder.remove(draft, durable: false)) catch left {
+      report_left(folder, file, left)
+    }
+
     fail e
   }
 }

@@ -1,5 +1,8 @@
 import cli
 import io
+import sockets
+import tasks
+import unix
 import ./batch
 import ./growth { TankCount }
 import ./plan
@@ -43,6 +46,21 @@ Options is cli.Cli {
 
 // A random puzzle's number is short enough to copy from the sheet.
 const random_numbers = 1_000_000
+
+const stop_signals: List<unix.SignalKind> = [:int, :term, :hup]
+
+// Runs `work`, and cancels it if the run is told to stop. The run then ends by that signal: as soon
+// as `work` returns or `grace` has passed, or if `work` fails, when main has reported that.
+fn until_stopped<R, E>(grace: Duration, work: fn() -> R fails E) -> R fails E {
+  (outcome, received) = sockets.until_signal(stop_signals, grace, work)
+  if received is some(signal) { end_by(signal) }
+  outcome
+}
+
+fn end_by(signal: unix.SignalKind) {
+  Signals.exit_with_signal(signal)
+  tasks.quit(signal.exit_code())
+}
 
 type SameFile {}
 
@@ -105,7 +123,12 @@ fn run_plan(wishes: [plan.Wish], start: puzzle.Number, count: TankCount, folder:
   claim before plan.listing(listed) { last plan.choose returned chosen and listed == chosen }
 
   lessons = plan.choose(wishes, start, count)
-  if folder is some(path) { batch.save_all(path, plan.sheets(lessons)) }
+  if folder is some(path) {
+    // Signals are only caught for the save, since the search would never notice one.
+    sheets = plan.sheets(lessons)
+    until_stopped(forever, () => batch.save_all(path, sheets))
+  }
+
   io.with_stdout(add => add(plan.listing(lessons)))
 }
 
@@ -118,6 +141,8 @@ fn main() -> u8 {
   if options.plan is some(words) {
     wishes = plan.parse(words) catch e { return cli.report(cli.invalid("barrels", "{e}")) }
     run_plan(wishes, number, options.tanks, options.folder?.path()) catch e {
+      // The signal that canceled the save takes the place of this code, and says enough.
+      if e is io.Error { reason: :canceled, .. } { return 1 }
       return io.report(1, "barrels: {e}")
     }
 
