@@ -62,13 +62,37 @@ test "the key never replaces the puzzle" with scenarios {
   })
 }
 
+fn key_warning(number: Int, tanks: Int) -> Text {
+  "barrels: the key to puzzle {number}, {tanks} tanks, wasn't saved, "
+    + "so any key already there may be an older puzzle's\n"
+}
+
 test "the puzzle stays if its key can't be saved" with scenarios {
   with_tool(() => {
     expect run_command("-n 7 --key missing/key.svg") == CommandResult {
       exit_code: 1,
       stdout: sheet.question(puzzle.make(7, 9)),
-      stderr: "barrels: \"missing/key.svg\": no such file or folder\n",
+      stderr: "barrels: \"missing/key.svg\": no such file or folder\n" + key_warning(7, 9),
     }
+
+    expect run_command("--number 2 --out p.svg --key nowhere/k.svg") == CommandResult {
+      exit_code: 1,
+      stderr: "barrels: \"nowhere/k.svg\": no such file or folder\n" + key_warning(2, 9),
+    }
+  })
+}
+
+test "says so when a new puzzle is left beside an old key" with scenarios {
+  question = sheet.question(puzzle.make(2, 9))
+  with_tool(() => {
+    expect run_command("--number 1 --out p.svg --key k.svg") == CommandResult {}
+    scenarios.main_host().edit_disk(disk => { disk.max_file_size = question.size })
+    expect run_command("--number 2 --out p.svg --key k.svg") == CommandResult {
+      exit_code: 1,
+      stderr: "barrels: \"k.svg\": it's too large\n" + key_warning(2, 9),
+    }
+
+    expect read_file("p.svg") == question and read_file("k.svg") == sheet.key(puzzle.make(1, 9))
   })
 }
 
