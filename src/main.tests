@@ -442,3 +442,59 @@ test "a stopped plan leaves alone a file that appears at any moment" with scenar
     expect io.list_names("week") == [name]
   })
 }
+
+// Checks a run that was to write puzzle 2, with 6 tanks, over an older p.svg and k.svg.
+fn expect_pair_or_warning(result: CommandResult) {
+  made = puzzle.make(2, 6)
+  has_puzzle = result.stdout == sheet.question(made) or read_file("p.svg") == sheet.question(made)
+  has_key = read_file("k.svg") == sheet.key(made)
+  if result.exit_code == 0 { expect has_puzzle and has_key and result.stderr == "" }
+  if has_key { expect has_puzzle }
+  if has_puzzle and not has_key { expect result.stderr.ends_with(key_warning(2, 6)) }
+}
+
+fn write_older_pair() {
+  write_file("p.svg", "an older puzzle")
+  write_file("k.svg", "an older key")
+}
+
+test "whichever call to the disk fails, a puzzle gets its key or a warning" with scenarios {
+  out = each("--out p.svg", "")
+  calls_before = each(0..=50)
+  with_tool(() => {
+    write_older_pair()
+    scenarios.main_host().edit_disk(disk => { disk.failing_calls = [calls_before] })
+    result = run_command("-n 2 -t 6 {out} --key k.svg")
+    unused = scenarios.main_host().edit_disk(disk => replace(edit disk.failing_calls, []))
+
+    // The last case is past the last call, so none was left out.
+    if calls_before == 50 { expect not unused.is_empty() }
+    expect result.exit_code is 0 | 1
+    expect_pair_or_warning(result)
+  })
+}
+
+test "whenever a run is stopped, a puzzle gets its key or a warning" with scenarios {
+  signal: unix.SignalKind = each(:int, :term, :hup)
+  out = each("--out p.svg", "")
+  operation = each(1..=40)
+  with_tool(() => {
+    write_older_pair()
+    (result, sent) =
+      run_interrupted("-n 2 -t 6 {out} --key k.svg", operation, process => process.signal(signal))
+
+    // The last case is past the last operation, so none was left out.
+    if operation == 40 { expect sent is none }
+    expect result.exit_code == if sent is none { 0 } else { signal.exit_code() }
+    expect_pair_or_warning(result)
+  })
+}
+
+test "there's no warning about the key if the puzzle was refused" with scenarios {
+  with_tool(() => {
+    expect run_command("--out missing/p.svg --key k.svg") == CommandResult {
+      exit_code: 1,
+      stderr: "barrels: \"missing/p.svg\": no such file or folder\n",
+    }
+  })
+}

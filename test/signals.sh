@@ -11,6 +11,12 @@ ends_with() {
   test "$code" = "$2"
 }
 
+ends_at_once() {
+  began=$(date +%s)
+  ends_with INT 130
+  test $(($(date +%s) - began)) -le 3
+}
+
 thirty() { yes "$1" | head -n 30 | paste -s -d , -; }
 
 # Starts the longest plan, and pauses it when it has saved some of its sheets but not the last two.
@@ -31,10 +37,16 @@ pause_while_saving() {
 # A search that takes many seconds stops at once.
 env --default-signal "$PROGRAM" --plan "$(thirty hard)" -n 1 -t 12 --folder f > list &
 sleep 0.3
-began=$(date +%s)
-ends_with INT 130
-test $(($(date +%s) - began)) -le 3
+ends_at_once
 test ! -e f
+
+# So does a run whose key is waiting for a reader. It says that the puzzle has no key.
+mkfifo unread
+env --default-signal "$PROGRAM" -n 2 --out puzzle.svg --key unread 2> err &
+while test ! -e puzzle.svg && kill -0 $!; do :; done
+sleep 0.3
+ends_at_once
+grep -q "the key to puzzle 2, 9 tanks, wasn't saved" err
 
 for ending in 'INT 130' 'TERM 143' 'HUP 129'; do
   pause_while_saving
