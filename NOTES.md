@@ -21,6 +21,7 @@ None.
     can be lost.
 11. A plan that's interrupted once leaves all of its sheets or none, and its cleaning up harms nobody
     else's file.
+12. If the puzzle was written and its key wasn't, the teacher is told so, and the run fails.
 
 ## Other rules
 - An open outlet can no longer drain once the tank below has backed up to its height. From then on
@@ -39,6 +40,10 @@ None.
 - The puzzle is written before the key. If both go to one file, the puzzle stays, and the run fails.
   That's so by any name, link or redirection, and for one pipe or device too, even /dev/null.
   If a name can't be looked up to compare it, the key isn't written either, and the run fails.
+- The warning that a key wasn't saved follows every failure but two: both sheets going to one file,
+  and a puzzle that's known not to have been written. So it also follows a signal, a key printed to a
+  closed pipe, and a disk error that may or may not have let the puzzle through.
+- A run with `--key` that gets a signal while a print is stuck ends 5 seconds later, with no warning.
 - A puzzle is easy if the lowest rim and the lowest pipe both guess its answer. It's hard if neither
   does, and the water ends above every plugged outlet. Any other is medium. No sheet shows its level.
 - A plan has 1 to 30 lessons, counting its favorites. A favorite is a word of the digits 0 to 9

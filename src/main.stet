@@ -1,4 +1,5 @@
 import cli
+import cores
 import io
 import sockets
 import tasks
@@ -53,11 +54,13 @@ const stop_signals: List<unix.SignalKind> = [:int, :term, :hup]
 // as `work` returns or `grace` has passed, or if `work` fails, when main has reported that.
 fn until_stopped<R, E>(grace: Duration, work: fn() -> R fails E) -> R fails E {
   (outcome, received) = sockets.until_signal(stop_signals, grace, work)
-  if received is some(signal) { end_by(signal) }
+
+  // A closed pipe also fails the write that met it, so it's left to `work`.
+  if received is some(signal) and signal != :pipe { end_by(signal) }
   outcome
 }
 
-fn end_by(signal: unix.SignalKind) {
+fn end_by(signal: unix.SignalKind) -> never {
   Signals.exit_with_signal(signal)
   tasks.quit(signal.exit_code())
 }
@@ -66,6 +69,43 @@ type SameFile {}
 
 SameFile is Shown {
   fn text(self) -> LogLine { "--key names the puzzle's own file, so the key wasn't saved" }
+}
+
+// The puzzle wasn't written, so no key is missing.
+type NoPuzzle { cause: io.Error }
+
+NoPuzzle is Shown {
+  fn text(self) -> LogLine { "{@cause}" }
+}
+
+// Writes the sheets, reports what went wrong, and returns the exit code.
+fn run_puzzle(made: puzzle.Puzzle, out: Path?, key: Path?) -> u8 {
+  claim result == if write_sheets returned _ { 0 } else { 1 }
+
+  // If the puzzle was written and its key wasn't, the run fails, and says so in one of two ways.
+  claim key is none
+    or write_puzzle never returned _
+    or write_key returned _
+    or (result == 1 and (warn_of_older_key called or write_sheets failed SameFile {}))
+
+  write_sheets(made, out, key) catch e {
+    match e {
+      // While signals are caught, a closed pipe doesn't end the run by itself.
+      NoPuzzle { cause: io.Error { path: "standard output", reason: :closed, .. } } => end_by(:pipe)
+      cores.Interrupted(_) => {}
+      else => Log.line("barrels: {e}")
+    }
+
+    if key is not none and e is not NoPuzzle(_) | SameFile(_) { warn_of_older_key(made) }
+    return 1
+  }
+
+  0
+}
+
+fn warn_of_older_key(made: puzzle.Puzzle) {
+  key: LogLine = "the key to puzzle {made.number}, {made.layout.size} tanks"
+  Log.line("barrels: {key}, wasn't saved, so any key already there may be an older puzzle's")
 }
 
 fn write_sheets(made: puzzle.Puzzle, out: Path?, key: Path?) {
@@ -100,10 +140,19 @@ fn write_sheets(made: puzzle.Puzzle, out: Path?, key: Path?) {
 }
 
 fn write_puzzle(made: puzzle.Puzzle, out: Path?) {
-  io.save_or_print(out, add => add(sheet.question(made)))
+  write(out, sheet.question(made)) catch io.Error(cause) {
+    // A failing disk may have replaced the file even so.
+    if out is not none and cause.reason is :other { fail cause }
+    fail NoPuzzle { cause }
+  }
 }
 
-fn write_key(made: puzzle.Puzzle, key: Path) { io.save_or_print(key, add => add(sheet.key(made))) }
+fn write_key(made: puzzle.Puzzle, key: Path) { write(key, sheet.key(made)) }
+
+// A plain save wouldn't notice a signal while a named pipe waits for its reader.
+fn write(to: Path?, svg: Str) {
+  cores.without_blocking(() => io.save_or_print(to, add => add(svg)))
+}
 
 // Whether the key would go where the puzzle does, which is standard output if there's no `out`.
 fn is_one_file(out: Path?, key: Path?) -> Bool {
@@ -150,9 +199,9 @@ fn main() -> u8 {
   }
 
   made = puzzle.make(number, options.tanks)
-  write_sheets(made, options.out?.path(), options.key?.path()) catch e {
-    return io.report(1, "barrels: {e}")
-  }
+  out = options.out?.path()
+  key = options.key?.path() else return run_puzzle(made, out, none)
 
-  0
+  // Signals are caught so that one can't part the puzzle from its key without a word.
+  until_stopped(5s, () => run_puzzle(made, out, key))
 }
