@@ -34,6 +34,26 @@ test "refuses a number or a count that's out of range" with scenarios {
   })
 }
 
+test "refuses an option that's given twice, and saves nothing" with scenarios {
+  (arguments, option): (Text, Text) = each(
+    ("--plan easy,easy --plan hard --number 1 --folder week", "--plan"),
+    ("--number 1 --out p.svg --key a.svg -k b.svg", "-k"),
+    ("--plan any --number 1 -n 1", "-n"),
+    ("--number=1 -n1", "-n"),
+    ("-t 9 --tanks 9", "--tanks"),
+    ("-o a.svg -o a.svg", "-o"),
+    ("--plan any --folder a --folder b", "--folder"),
+  )
+
+  with_tool(() => {
+    names = io.list_names(".")
+    result = run_command(arguments)
+    expect result.exit_code == 2 and result.stdout == ""
+    expect result.stderr.contains(option) and result.stderr.contains("was given twice")
+    expect io.list_names(".") == names
+  })
+}
+
 test "says so when it can't save" with scenarios {
   with_tool(() => {
     expect run_command("-o missing/puzzle.svg") == CommandResult {
