@@ -22,6 +22,7 @@ None.
 11. A plan that's interrupted once leaves all of its sheets or none, and its cleaning up harms nobody
     else's file.
 12. If the puzzle was written and its key wasn't, the teacher is told so, and the run fails.
+13. No option that's given is silently dropped.
 
 ## Other rules
 - An open outlet can no longer drain once the tank below has backed up to its height. From then on

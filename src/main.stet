@@ -185,7 +185,7 @@ fn main() -> u8 {
   claim if result == 0 { write_sheets never failed and run_plan never failed }
   claim never uses files except [write_sheets, run_plan]
 
-  options = cli.read<Options>("barrels") catch e { return cli.report(e) }
+  options = cli.read<Options>("barrels", reject_repeats: true) catch e { return cli.report(e) }
   number = options.number else Random.below(random_numbers)
   if options.plan is some(words) {
     wishes = plan.parse(words) catch e { return cli.report(cli.invalid("barrels", "{e}")) }

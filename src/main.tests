@@ -37,19 +37,18 @@ test "refuses a number or a count that's out of range" with scenarios {
 test "refuses an option that's given twice, and saves nothing" with scenarios {
   (arguments, option): (Text, Text) = each(
     ("--plan easy,easy --plan hard --number 1 --folder week", "--plan"),
-    ("--number 1 --out p.svg --key a.svg -k b.svg", "-k"),
-    ("--plan any --number 1 -n 1", "-n"),
-    ("--number=1 -n1", "-n"),
+    ("--number 1 --out p.svg --key a.svg -k b.svg", "--key"),
+    ("--plan any --number 1 -n 1", "--number"),
+    ("--number=1 -n1", "--number"),
     ("-t 9 --tanks 9", "--tanks"),
-    ("-o a.svg -o a.svg", "-o"),
+    ("-o a.svg -o a.svg", "--out"),
     ("--plan any --folder a --folder b", "--folder"),
   )
 
   with_tool(() => {
     names = io.list_names(".")
-    result = run_command(arguments)
-    expect result.exit_code == 2 and result.stdout == ""
-    expect result.stderr.contains(option) and result.stderr.contains("was given twice")
+    expect run_command(arguments)
+      == CommandResult { exit_code: 2, stderr: "barrels: {option} was given twice (see --help)\n" }
     expect io.list_names(".") == names
   })
 }
