@@ -20,6 +20,39 @@ check_refused() {
   test "$(cat err)" = "barrels: --key names the puzzle's own file, so the key wasn't saved"
 }
 
-check_refused '--key /dev/stdout'
-check_refused '--key /dev/tty'
-check_refused '--out /dev/tty --key /dev/stdout'
+# Every name for the terminal is tried with every other, and with each as standard output.
+ln -s /dev/tty link
+for key in /dev/stdout /dev/tty link '$(tty)'; do
+  check_refused "--key $key"
+  for out in /dev/tty link '$(tty)'; do
+    check_refused "--key $key > $out"
+    check_refused "--out $out --key $key"
+  done
+
+  check_refused "--out /dev/stdout --key $key"
+done
+
+# It's the same terminal even if no standard stream is on it.
+check_refused '--out /dev/tty --key $(tty) < /dev/null > /dev/null'
+check_refused '--out $(tty) --key /dev/tty < /dev/null > /dev/null'
+
+# Runs the program with these words after it, which send just one of the sheets to its terminal.
+check_shown() {
+  at_terminal "\"\$PROGRAM\" -n 1 $2"
+  test "$code" = 0
+  cmp screen "$1"
+}
+
+for elsewhere in '--out a.svg' '> b.svg' '| cat > c.svg' '--out /dev/null' '> /dev/null'; do
+  check_shown key.svg "--key /dev/tty $elsewhere"
+done
+
+for saved in a.svg b.svg c.svg; do cmp "$saved" puzzle.svg; done
+check_shown puzzle.svg '--out /dev/tty --key /dev/null'
+
+# The puzzle may go to another terminal. Here that's the outer one, and the inner one gets the key.
+at_terminal 'export OUTER=$(tty)
+  script -qec "\"\$PROGRAM\" -n 1 --key /dev/tty > \$OUTER" /dev/null < /dev/null > inner'
+test "$code" = 0
+cmp screen puzzle.svg
+tr -d '\r' < inner | cmp - key.svg
