@@ -40,6 +40,7 @@ None.
 - A random puzzle's number is under a million, but any number from 0 to 2^63 - 1 may be asked for.
 - The puzzle is written before the key. If both go to one file, the puzzle stays, and the run fails.
   That's so by any name, link or redirection, and for one pipe or device too, even /dev/null.
+  On Linux, /dev/tty counts as the terminal that it stands for, and not as any other terminal.
   If a name can't be looked up to compare it, the key isn't written either, and the run fails.
 - The warning that a key wasn't saved follows every failure but two: both sheets going to one file,
   and a puzzle that's known not to have been written. So it also follows a signal, a key printed to a

@@ -9,6 +9,7 @@ import ./growth { TankCount }
 import ./plan
 import ./puzzle
 import ./sheet
+import ./tty
 
 // Makes a puzzle about rain running through a maze of tanks, as an SVG page.
 //
@@ -117,6 +118,7 @@ fn write_sheets(made: puzzle.Puzzle, out: Path?, key: Path?) {
       and after write_puzzle returned _ { io.is_same_file returned false }
       and io.is_same_file never returned true
       and io.is_same_file never failed
+      and last tty.is_same_terminal returned false
   }
 
   // It only succeeds if it has written each sheet that was asked for.
@@ -157,7 +159,8 @@ fn write(to: Path?, svg: Str) {
 // Whether the key would go where the puzzle does, which is standard output if there's no `out`.
 fn is_one_file(out: Path?, key: Path?) -> Bool {
   key_path = key else return false
-  io.is_same_file(out else "/dev/stdout", key_path)
+  puzzle_path = out else "/dev/stdout"
+  io.is_same_file(puzzle_path, key_path) or tty.is_same_terminal(puzzle_path, key_path)
 }
 
 fn run_plan(wishes: [plan.Wish], start: puzzle.Number, count: TankCount, folder: Path?) {
