@@ -20,6 +20,13 @@ test "makes the folders and saves the files, which outlast a power cut" {
   expect contents_of("spring/week") == all_saved
 }
 
+test "a folder that really is forbidden isn't called missing" {
+  io.make_folders("real")
+  file_details.make_folder("locked", each(0o555, 0o111, 0))
+  path: Path = each("locked/week", "real/../locked/week", "locked/../locked/spring/week")
+  expect save_all(path, three_files()) fails io.Error { reason: :denied, .. }
+}
+
 test "other files don't matter" {
   Fs.files["week/notes"] = copy "mine".bytes
   save_all("week", three_files())

@@ -6,7 +6,8 @@ mkdir -p top/real
 echo 'my own notes' > top/real/notes.txt
 cd top
 
-# Checks that a plan for this folder says that it's missing, and makes nothing.
+# Checks that a plan for this folder says that it's missing, and makes nothing. With
+# `deep` after the folder, the runtime's own notes on its limits may come first.
 check_missing() {
   echo "trying $1"
   before=$(find . | sort)
@@ -14,12 +15,31 @@ check_missing() {
   "$PROGRAM" --plan any --number 1 --folder "$1" > ../out 2> ../err || code=$?
   test "$code" = 1
   test ! -s ../out
+  if test "${2-}" = deep; then sed -i '/^Limits: /d' ../err; fi
   test "$(cat ../err)" = "barrels: \"$1\": no such file or folder"
   test "$(find . | sort)" = "$before"
 }
 
-check_missing missing/../week
+# Checks that a plan for the first name is saved in the second, which is then removed.
+check_saved() {
+  echo "trying $1"
+  "$PROGRAM" --plan any --number 1 --folder "$1" > ../out 2> ../err
+  test "$(cat ../out)" = '01. Puzzle 1, 9 tanks, medium: answer H, lowest rim H, lowest pipe G'
+  test ! -s ../err
+  rm "$2/puzzle-01.svg" "$2/key-01.svg"
+}
 
-"$PROGRAM" --plan any --number 1 --folder real/../week > ../out
-test "$(cat ../out)" = '01. Puzzle 1, 9 tanks, medium: answer H, lowest rim H, lowest pipe G'
-test -f week/key-01.svg
+ln -s nowhere broken
+for way in missing/.. broken/.. real/missing/../.. real/../missing/.. missing/../real/.. \
+    missing//../. "$PWD/missing/.."; do
+  for name in week week/ real .; do check_missing "$way/$name"; done
+  for name in spring/week real/week a/b/c week/.; do check_missing "$way/$name" deep; done
+done
+
+ln -s real linked
+for way in real/.. linked/.. ../top real/../real/.. real//../. "$PWD/real/.."; do
+  for name in week week/ week/. real . spring/week a/b/c; do
+    check_saved "$way/$name" "$name"
+    rm -rf week spring a
+  done
+done
