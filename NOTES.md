@@ -57,6 +57,8 @@ None.
 - A plan can't be made if it has one favorite twice, or two in a row with the same answer letter.
   It names the first two such lessons, before any search, saves nothing and exits with 1.
 - A plan saves nothing if the numbers run out, or if a name that it needs is taken.
+- If a folder before `..` is missing and several names follow, as in `missing/../spring/week`, the
+  runtime's notes on its limits come before the message.
 - If a save fails, the plan removes the sheets that it saved. A sheet that someone has edited or
   replaced since then is theirs, and stays. So do the folders that the plan made.
 - A plan that gets SIGINT, SIGTERM or SIGHUP while it saves cleans up in the same way, however long

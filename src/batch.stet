@@ -1,5 +1,6 @@
 // Saves a batch of new files in a folder, all or none, and leaves everyone else's files alone.
 import codec
+import file_details
 import io
 import tasks
 
@@ -23,6 +24,7 @@ pub fn save_all(path: Path, files: [NewFile]) {
   // Nothing is written in place, or renamed over another file.
   claim never uses files except [
     files.read,
+    file_details.make_folder,
     io.Folder.open_or_create,
     io.Folder.stage,
     io.Folder.rename_new,
@@ -42,7 +44,7 @@ pub fn save_all(path: Path, files: [NewFile]) {
       and io.Folder.rename_new never failed
   }
 
-  folder = io.Folder.open_or_create(path)
+  folder = open_folder(path)
   var taken = List<Text>()
   for file in files {
     if folder.exists(file.name) { taken.push(folder.name_of(file.name)) }
@@ -63,6 +65,25 @@ pub fn save_all(path: Path, files: [NewFile]) {
       // The failure may name a draft, which would mean nothing to the user.
       fail folder.error(file.name, e.reason)
     }
+  }
+}
+
+// Makes the folder and those above it if need be, but not one that comes before a `..`. If that one
+// is missing, `open_or_create` looks at missing/.., which the program's limits deny with a note.
+fn open_folder(path: Path) -> io.Folder {
+  spelling = path.display()
+  names = spelling.split('/').filter(name => name != "" and name != ".")
+
+  // With just one name after the `..`, there's nothing above to make, so that look can be avoided.
+  if names.last_items(2) is ["..", _] and path.name() is not none {
+    file_details.make_folder(path, 0o777) catch io.Error { reason: :exists, .. } {}
+  }
+
+  FileInfo.forget_causes()
+  io.Folder.open_or_create(path) catch e {
+    is_past_limits = e.reason is :denied and FileInfo.take_cause(:denied) is none
+    if is_past_limits and names.has("..") and not io.exists(path) { fail io.error(path, :missing) }
+    fail e
   }
 }
 

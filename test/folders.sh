@@ -16,7 +16,10 @@ check_missing() {
   test "$code" = 1
   test ! -s ../out
   if test "${2-}" = deep; then sed -i '/^Limits: /d' ../err; fi
-  test "$(cat ../err)" = "barrels: \"$1\": no such file or folder"
+
+  # A path is shown without any /./, as it is for --out.
+  shown=$(echo "$1" | sed 's|/\./|/|')
+  test "$(cat ../err)" = "barrels: \"$shown\": no such file or folder"
   test "$(find . | sort)" = "$before"
 }
 
@@ -38,8 +41,17 @@ done
 
 ln -s real linked
 for way in real/.. linked/.. ../top real/../real/.. real//../. "$PWD/real/.."; do
-  for name in week week/ week/. real . spring/week a/b/c; do
+  for name in week week/ week/. real spring/week a/b/c; do
     check_saved "$way/$name" "$name"
     rm -rf week spring a
   done
 done
+
+check_saved real/.. .
+check_saved real/../. .
+
+# The limits deny a way to the folder through a link that's inside it. But nothing is missing.
+code=0
+"$PROGRAM" --plan any --number 1 --folder linked/../. 2> ../err || code=$?
+test "$code" = 1
+grep -q 'access is denied' ../err
