@@ -1,7 +1,8 @@
 # Notes
 
 ## Open questions about the spec
-None.
+- A plan of nothing but favorites has no search, so `--number` changes nothing there. It's still
+  accepted. Does that count as dropping an option, under rule 13?
 
 ## Rules that must always hold
 1. The water poured in equals the water held, exactly.
@@ -45,7 +46,6 @@ None.
 - The warning that a key wasn't saved follows every failure but two: both sheets going to one file,
   and a puzzle that's known not to have been written. So it also follows a signal, a key printed to a
   closed pipe, and a disk error that may or may not have let the puzzle through.
-- A run with `--key` that gets a signal while a print is stuck ends 5 seconds later, with no warning.
 - A puzzle is easy if the lowest rim and the lowest pipe both guess its answer. It's hard if neither
   does, and the water ends above every plugged outlet. Any other is medium. No sheet shows its level.
 - A plan has 1 to 30 lessons, counting its favorites. A favorite is a word of the digits 0 to 9

@@ -53,6 +53,17 @@ test "refuses an option that's given twice, and saves nothing" with scenarios {
   })
 }
 
+test "a plan that was refused for two --plan options can be made with one" with scenarios {
+  with_tool(() => {
+    expect run_command("--plan easy,easy --plan hard --number 1 --folder week").exit_code == 2
+    expect run_command("--plan easy,easy,hard --number 1 --folder week") == CommandResult {
+      stdout: "01. Puzzle 4, 9 tanks, easy: answer H, lowest rim H, lowest pipe H\n"
+        + "02. Puzzle 5, 9 tanks, easy: answer B, lowest rim B, lowest pipe B\n"
+        + "03. Puzzle 100, 9 tanks, hard: answer J, lowest rim D, lowest pipe G\n",
+    }
+  })
+}
+
 test "says so when it can't save" with scenarios {
   with_tool(() => {
     expect run_command("-o missing/puzzle.svg") == CommandResult {
@@ -370,6 +381,7 @@ test "a favorite's sheets are saved under its lesson's names" with scenarios {
 test "a plan whose favorites clash says why, and saves nothing" with scenarios {
   (words, why): (Text, Text) = each(
     ("7,easy,007", "lessons 01 and 03 are both puzzle 7, but a plan never repeats a puzzle"),
+    ("5,9", "lessons 01 and 02 both have answer B, which can't come twice running"),
     ("easy,5,9", "lessons 02 and 03 both have answer B, which can't come twice running"),
   )
 
