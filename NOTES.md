@@ -1,9 +1,5 @@
 # Notes
 
-## Open questions about the spec
-- A plan of nothing but favorites has no search, so `--number` changes nothing there. It's still
-  accepted. Does that count as dropping an option, under rule 13?
-
 ## Rules that must always hold
 1. The water poured in equals the water held, exactly.
 2. A tank never rises above an open outlet that can still drain.
@@ -23,7 +19,8 @@
 11. A plan that's interrupted once leaves all of its sheets or none, and its cleaning up harms nobody
     else's file.
 12. If the puzzle was written and its key wasn't, the teacher is told so, and the run fails.
-13. No option that's given is silently dropped.
+13. No option that's given is silently dropped. A plan of only favorites still accepts `--number`,
+    which says where a search would start.
 
 ## Other rules
 - An open outlet can no longer drain once the tank below has backed up to its height. From then on
