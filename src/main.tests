@@ -1,5 +1,6 @@
 // These tests run the real main on a simulated machine.
 import file_details
+import fnv
 import sim
 import system { FakeDisk }
 import unix
@@ -14,6 +15,13 @@ test "prints the puzzle, or saves it" with scenarios {
     expect run_command("--number 7") == CommandResult { stdout: expected }
     expect run_command("-n 7 -t 9 -o puzzle.svg") == CommandResult {}
     expect read_file("puzzle.svg") == expected
+  })
+}
+
+test "a sheet keeps every byte" with scenarios {
+  with_tool(() => {
+    result = run_command("--number 1 --tanks 6 --key key.svg")
+    expect result.exit_code == 0 and fnv.hash_32(result.stdout) == 1_108_341_649
   })
 }
 
@@ -82,13 +90,14 @@ test "saves the key to the same puzzle" with scenarios {
 }
 
 test "the key never replaces the puzzle" with scenarios {
+  number = each(1, 7)
   with_tool(() => {
-    expect run_command("-n 7 --out a.svg --key ./a.svg") == CommandResult {
+    expect run_command("--number {number} --out a.svg --key ./a.svg") == CommandResult {
       exit_code: 1,
       stderr: "barrels: --key names the puzzle's own file, so the key wasn't saved\n",
     }
 
-    expect read_file("a.svg") == sheet.question(puzzle.make(7, 9))
+    expect read_file("a.svg") == sheet.question(puzzle.make(number, 9))
   })
 }
 
@@ -157,6 +166,15 @@ test "a plan lists a puzzle of each level that's asked for" with scenarios {
       03. Puzzle 1027, 6 tanks, easy: answer F, lowest rim F, lowest pipe F
 
       """
+
+    expect run_command("--plan easy,medium,hard --number 0 --tanks 12") == CommandResult {
+      stdout: """
+        01. Puzzle 8, 12 tanks, easy: answer F, lowest rim F, lowest pipe F
+        02. Puzzle 10, 12 tanks, medium: answer L, lowest rim G, lowest pipe F
+        03. Puzzle 12, 12 tanks, hard: answer E, lowest rim L, lowest pipe D
+
+        """,
+    }
   })
 }
 
@@ -324,6 +342,31 @@ test "a plan may have nothing but favorites" with scenarios {
       03. Puzzle 4, 9 tanks, easy: answer H, lowest rim H, lowest pipe H
 
       """
+  })
+}
+
+test "a plan of only favorites still accepts --number" with scenarios {
+  with_tool(() => {
+    expect run_command("--plan 100,4 --number 7") == CommandResult {
+      stdout: """
+        01. Puzzle 100, 9 tanks, hard: answer J, lowest rim D, lowest pipe G
+        02. Puzzle 4, 9 tanks, easy: answer H, lowest rim H, lowest pipe H
+
+        """,
+    }
+  })
+}
+
+test "the search skips a puzzle that has the next favorite's answer" with scenarios {
+  with_tool(() => {
+    expect run_command("--plan any,4,any --number 1") == CommandResult {
+      stdout: """
+        01. Puzzle 2, 9 tanks, medium: answer B, lowest rim B, lowest pipe D
+        02. Puzzle 4, 9 tanks, easy: answer H, lowest rim H, lowest pipe H
+        03. Puzzle 3, 9 tanks, medium: answer D, lowest rim D, lowest pipe A
+
+        """,
+    }
   })
 }
 
