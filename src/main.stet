@@ -1,15 +1,11 @@
 import cli
-import cores
 import io
-import sockets
-import tasks
-import unix
 import ./batch
+import ./ending { Failure, report, until_stopped }
 import ./growth { TankCount }
+import ./pair
 import ./plan
 import ./puzzle
-import ./sheet
-import ./tty
 
 // Makes a puzzle about rain running through a maze of tanks, as an SVG page.
 //
@@ -49,118 +45,26 @@ Options is cli.Cli {
 // A random puzzle's number is short enough to copy from the sheet.
 const random_numbers = 1_000_000
 
-const stop_signals: List<unix.SignalKind> = [:int, :term, :hup]
-
-// Runs `work`, and cancels it if the run is told to stop. The run then ends by that signal: as soon
-// as `work` returns or `grace` has passed, or if `work` fails, when main has reported that.
-fn until_stopped<R, E>(grace: Duration, work: fn() -> R fails E) -> R fails E {
-  (outcome, received) = sockets.until_signal(stop_signals, grace, work)
-
-  // A closed pipe also fails the write that met it, so it's left to `work`.
-  if received is some(signal) and signal != :pipe { end_by(signal) }
-  outcome
-}
-
-fn end_by(signal: unix.SignalKind) -> never {
-  Signals.exit_with_signal(signal)
-  tasks.quit(signal.exit_code())
-}
-
-type SameFile {}
-
-SameFile is Shown {
-  fn text(self) -> LogLine { "--key names the puzzle's own file, so the key wasn't saved" }
-}
-
-// The puzzle wasn't written, so no key is missing.
-type NoPuzzle { cause: io.Error }
-
-NoPuzzle is Shown {
-  fn text(self) -> LogLine { "{@cause}" }
-}
+// How long a run with a key may go on after a signal, to say that the key is missing. That takes a
+// moment, but a run that's stuck printing never notices the signal, and has to end some time.
+const time_to_warn = 5s
 
 // Writes the sheets, reports what went wrong, and returns the exit code.
 fn run_puzzle(made: puzzle.Puzzle, out: Path?, key: Path?) -> u8 {
-  claim result == if write_sheets returned _ { 0 } else { 1 }
+  claim result == if pair.write_sheets returned _ { 0 } else { 1 }
 
   // If the puzzle was written and its key wasn't, the run fails, and says so in one of two ways.
   claim key is none
-    or write_puzzle never returned _
-    or write_key returned _
-    or (result == 1 and (warn_of_older_key called or write_sheets failed SameFile {}))
+    or pair.write_puzzle never returned _
+    or pair.write_key returned _
+    or (result == 1
+      and (ending.warn_of_older_key called or pair.write_sheets failed Failure.same_file))
 
-  write_sheets(made, out, key) catch e {
-    match e {
-      // While signals are caught, a closed pipe doesn't end the run by itself.
-      NoPuzzle { cause: io.Error { path: "standard output", reason: :closed, .. } } => end_by(:pipe)
-      cores.Interrupted(_) => {}
-      else => Log.line("barrels: {e}")
-    }
-
-    if key is not none and e is not NoPuzzle(_) | SameFile(_) { warn_of_older_key(made) }
-    return 1
+  pair.write_sheets(made, out, key) catch failure {
+    return report(failure, owed_key: if key is none { none } else { made })
   }
 
   0
-}
-
-fn warn_of_older_key(made: puzzle.Puzzle) {
-  key: LogLine = "the key to puzzle {made.number}, {made.layout.size} tanks"
-  Log.line("barrels: {key}, wasn't saved, so any key already there may be an older puzzle's")
-}
-
-fn write_sheets(made: puzzle.Puzzle, out: Path?, key: Path?) {
-  // The key is only written if its name and the puzzle's were found to be two files, both before
-  // the puzzle was written and after. A look that fails has found nothing.
-  claim before write_puzzle(_, _) { key is none or io.is_same_file called }
-  claim before write_key(_, _) {
-    write_puzzle returned _
-      and after write_puzzle returned _ { io.is_same_file returned false }
-      and io.is_same_file never returned true
-      and io.is_same_file never failed
-      and last tty.is_same_terminal returned false
-  }
-
-  // It only succeeds if it has written each sheet that was asked for.
-  claim if succeeds { write_puzzle returned _ and io.save_or_print never failed }
-  claim if succeeds and key is not none { write_key returned _ }
-  claim never uses files except [files.read, write_puzzle, write_key]
-
-  // A save replaces its file, which parts it from a stream that was redirected there. So the names
-  // are compared before it. If they can't be, only the key is held back.
-  was_same = is_one_file(out, key) catch e {
-    write_puzzle(made, out)
-    fail e
-  }
-
-  write_puzzle(made, out)
-  key_path = key else return
-
-  // They're compared again, since two names of a new file can't be compared until it exists.
-  if was_same or is_one_file(out, key) { fail SameFile {} }
-  write_key(made, key_path)
-}
-
-fn write_puzzle(made: puzzle.Puzzle, out: Path?) {
-  write(out, sheet.question(made)) catch io.Error(cause) {
-    // A failing disk may have replaced the file even so.
-    if out is not none and cause.reason is :other { fail cause }
-    fail NoPuzzle { cause }
-  }
-}
-
-fn write_key(made: puzzle.Puzzle, key: Path) { write(key, sheet.key(made)) }
-
-// A plain save wouldn't notice a signal while a named pipe waits for its reader.
-fn write(to: Path?, svg: Str) {
-  cores.without_blocking(() => io.save_or_print(to, add => add(svg)))
-}
-
-// Whether the key would go where the puzzle does, which is standard output if there's no `out`.
-fn is_one_file(out: Path?, key: Path?) -> Bool {
-  key_path = key else return false
-  puzzle_path = out else "/dev/stdout"
-  io.is_same_file(puzzle_path, key_path) or tty.is_same_terminal(puzzle_path, key_path)
 }
 
 fn run_plan(wishes: [plan.Wish], start: puzzle.Number, count: TankCount, folder: Path?) {
@@ -185,26 +89,25 @@ fn run_plan(wishes: [plan.Wish], start: puzzle.Number, count: TankCount, folder:
 }
 
 fn main() -> u8 {
-  claim if result == 0 { write_sheets never failed and run_plan never failed }
-  claim never uses files except [write_sheets, run_plan]
+  claim if result == 0 { pair.write_sheets never failed and run_plan never failed }
+  claim never uses files except [pair.write_sheets, run_plan]
 
-  options = cli.read<Options>("barrels", reject_repeats: true) catch e { return cli.report(e) }
+  options = cli.read<Options>("barrels", reject_repeats: true) catch e { return report(:usage(e)) }
   number = options.number else Random.below(random_numbers)
   if options.plan is some(words) {
-    wishes = plan.parse(words) catch e { return cli.report(cli.invalid("barrels", "{e}")) }
+    wishes = plan.parse(words) catch e { return report(:usage(cli.invalid("barrels", "{e}"))) }
     run_plan(wishes, number, options.tanks, options.folder?.path()) catch e {
-      // The signal that canceled the save takes the place of this code, and says enough.
-      if e is io.Error { reason: :canceled, .. } { return 1 }
-      return io.report(1, "barrels: {e}")
+      is_canceled = e is io.Error { reason: :canceled, .. }
+      return report(if is_canceled { :stopped } else { :no_plan("{e}") })
     }
 
     return 0
   }
 
   made = puzzle.make(number, options.tanks)
-  out = options.out?.path()
-  key = options.key?.path() else return run_puzzle(made, out, none)
+  (out, key) = (options.out?.path(), options.key?.path())
 
-  // Signals are caught so that one can't part the puzzle from its key without a word.
-  until_stopped(5s, () => run_puzzle(made, out, key))
+  // A signal mustn't part the puzzle from its key without a word. With no key, there's none to say.
+  grace = if key is none { 0s } else { time_to_warn }
+  until_stopped(grace, () => run_puzzle(made, out, key))
 }

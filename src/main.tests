@@ -6,6 +6,7 @@ import system { FakeDisk }
 import unix
 import server/scenarios { CommandResult, read_file, run_command, start_command, write_file }
 import ./reader
+import ./sheet
 
 fn with_tool(scene: fn()) { scenarios.run(main, autostart: false, scene) }
 
@@ -143,7 +144,11 @@ test "a look at the names that fails doesn't pass for two files"
   io.save("a.svg", "old")
   file_details.make_hard_link("a.svg", "b.svg")
   FileInfo.stat.answer_next(:failed(:busy))
-  expect write_sheets(made, "a.svg", "b.svg") fails io.Error { reason: :busy, .. }
+  expect pair.write_sheets(made, "a.svg", "b.svg") fails Failure.partly_written(io.Error {
+    reason: :busy,
+    ..,
+  })
+
   expect io.read_text("a.svg") == sheet.question(made) and io.read_text("b.svg") == "old"
 }
 
@@ -570,5 +575,18 @@ test "there's no warning about the key if the puzzle was refused" with scenarios
       exit_code: 1,
       stderr: "barrels: \"missing/p.svg\": no such file or folder\n",
     }
+  })
+}
+
+test "nor is there one if no key was asked for, whichever call to the disk fails" with scenarios {
+  calls_before = each(0..=20)
+  with_tool(() => {
+    scenarios.main_host().edit_disk(disk => { disk.failing_calls = [calls_before] })
+    result = run_command("-n 2 -t 6 --out p.svg")
+    expect result == CommandResult {}
+      or result == CommandResult {
+        exit_code: 1,
+        stderr: "barrels: \"p.svg\": the system reported an error\n",
+      }
   })
 }
