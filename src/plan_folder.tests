@@ -1,6 +1,5 @@
 // These tests check what a plan saves, by running the real main on a simulated machine.
 import io
-import sim
 import unix
 import server/scenarios { CommandResult, read_file, run_command, start_command, write_file }
 import ./main { result_of, run_interrupted, with_tool }
@@ -14,16 +13,21 @@ fn leave_room_for_one_sheet() {
   scenarios.main_host().edit_disk(disk => { disk.free_bytes = room })
 }
 
+// Checks that the folder holds just the sheets that these numbers give by themselves, in order.
+fn expect_sheets_of(numbers: [Int], folder: Path) {
+  expect io.list_names(folder).size == 2 * numbers.size
+  for index, number in numbers {
+    question = run_command("--number {number} --key key.svg").stdout
+    expect read_file("{folder}/puzzle-0{index + 1}.svg") == question
+    expect read_file("{folder}/key-0{index + 1}.svg") == read_file("key.svg")
+  }
+}
+
 test "a plan's folder gets the sheets that its numbers give by themselves" with scenarios {
   with_tool(() => {
     expect run_command("--plan easy,easy,medium,medium,hard --number 1 --folder spring/week1")
       == CommandResult { stdout: week }
-    expect io.list_names("spring/week1").size == 10
-    for index, number in [4, 5, 6, 9, 100] {
-      question = run_command("--number {number} --key key.svg").stdout
-      expect read_file("spring/week1/puzzle-0{index + 1}.svg") == question
-      expect read_file("spring/week1/key-0{index + 1}.svg") == read_file("key.svg")
-    }
+    expect_sheets_of([4, 5, 6, 9, 100], "spring/week1")
   })
 }
 
@@ -43,12 +47,7 @@ test "a favorite's sheets are saved under its lesson's names" with scenarios {
         + "week/puzzle-01.svg week/key-01.svg\n",
     }
 
-    expect io.list_names("week").size == 6
-    for index, number in [4, 100, 6] {
-      question = run_command("--number {number} --key key.svg").stdout
-      expect read_file("week/puzzle-0{index + 1}.svg") == question
-      expect read_file("week/key-0{index + 1}.svg") == read_file("key.svg")
-    }
+    expect_sheets_of([4, 100, 6], "week")
   })
 }
 
@@ -89,10 +88,9 @@ test "a file that appears at any moment of a plan is left alone" with scenarios 
   with_tool(() => {
     io.make_folders("week")
     if is_disk_full { leave_room_for_one_sheet() }
-    (result, intrusion) = sim.pause_at_file_operation(
+    (result, intrusion) = run_interrupted(
+      "--plan any -n 9 -t 6 --folder week",
       operation,
-      1m,
-      () => run_command("--plan any -n 9 -t 6 --folder week"),
       _ => write_file("week/{name}", "mine"),
     )
 

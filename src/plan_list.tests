@@ -4,9 +4,13 @@ import server/scenarios { CommandResult, run_command }
 import ./main { with_tool }
 import ./reader
 
-pub const week = """
+const two_easy = """
   01. Puzzle 4, 9 tanks, easy: answer H, lowest rim H, lowest pipe H
   02. Puzzle 5, 9 tanks, easy: answer B, lowest rim B, lowest pipe B
+
+  """
+
+pub const week = two_easy + """
   03. Puzzle 6, 9 tanks, medium: answer G, lowest rim G, lowest pipe B
   04. Puzzle 9, 9 tanks, medium: answer B, lowest rim H, lowest pipe A
   05. Puzzle 100, 9 tanks, hard: answer J, lowest rim D, lowest pipe G
@@ -61,9 +65,7 @@ test "a plan that was refused for two --plan options can be made with one" with 
   with_tool(() => {
     expect run_command("--plan easy,easy --plan hard --number 1 --folder week").exit_code == 2
     expect run_command("--plan easy,easy,hard --number 1 --folder week") == CommandResult {
-      stdout: "01. Puzzle 4, 9 tanks, easy: answer H, lowest rim H, lowest pipe H\n"
-        + "02. Puzzle 5, 9 tanks, easy: answer B, lowest rim B, lowest pipe B\n"
-        + "03. Puzzle 100, 9 tanks, hard: answer J, lowest rim D, lowest pipe G\n",
+      stdout: two_easy + "03. Puzzle 100, 9 tanks, hard: answer J, lowest rim D, lowest pipe G\n",
     }
   })
 }
