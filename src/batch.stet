@@ -55,9 +55,8 @@ pub fn save_all(path: Path, files: [NewFile]) {
   var written = List<Written>()
   for file in files {
     save_one(folder, file, edit written) catch e {
-      // `as_cleanup` gives up after 5 s, which a slow disk may need for one file.
       for own in written {
-        tasks.uncanceled(forever, () => take_back(folder, own)) catch left {
+        despite_cancel(() => take_back(folder, own)) catch left {
           report_left(folder, own.file, left)
         }
       }
@@ -68,37 +67,52 @@ pub fn save_all(path: Path, files: [NewFile]) {
   }
 }
 
-// Makes the folder and those above it if need be, but not one that comes before a `..`. If that one
-// is missing, `open_or_create` looks at missing/.., which the program's limits deny with a note.
+// Runs a step to its end, even if the save has been canceled. So a cancel only takes effect between
+// steps, where it leaves nothing half done, and it doesn't stop the cleaning up that follows.
+// `as_cleanup` wouldn't do, since it gives up after 5 s, which a slow disk may need for one file.
+fn despite_cancel<E>(step: fn() fails E) fails E { tasks.uncanceled(forever, step) }
+
+// Makes the folder and those above it if need be. One that comes before a `..` isn't made, and if
+// it's missing, the failure says so.
+//
+// `open_or_create` alone gets that wrong. To make missing/../week, it looks at missing/.., which
+// the program's limits deny. So it fails with :denied, after the runtime has printed a note about
+// the limits. With one name after the `..`, making the folder first avoids both. With more names,
+// only `open_or_create` may make the folders between, so all that can be mended is the failure.
 fn open_folder(path: Path) -> io.Folder {
   spelling = path.display()
   names = spelling.split('/').filter(name => name != "" and name != ".")
 
-  // With just one name after the `..`, there's nothing above to make, so that look can be avoided.
+  // A path that ends in `..` or `.` has no name. It can't be made in one step: for real/../week/.,
+  // week would have to be there already.
   if names.last_items(2) is ["..", _] and path.name() is not none {
     file_details.make_folder(path, 0o777) catch io.Error { reason: :exists, .. } {}
   }
 
+  // The system's own denial has a cause, and one by the limits has none. Earlier causes are
+  // forgotten, so that they can't pass for this call's.
   FileInfo.forget_causes()
   io.Folder.open_or_create(path) catch e {
     is_past_limits = e.reason is :denied and FileInfo.take_cause(:denied) is none
+
+    // The limits also deny some ways to a folder that's there, and that one isn't called missing.
     if is_past_limits and names.has("..") and not io.exists(path) { fail io.error(path, :missing) }
     fail e
   }
 }
 
 // `save_new` wouldn't do here. It can fail after the file has got its name, and then nothing would
-// say whose file that is. A cancel is only heeded between steps, so that none is left half done.
+// say whose file that is.
 fn save_one(folder: io.Folder, file: NewFile, edit written: List<Written>) {
   draft = hidden_name(file)
-  tasks.uncanceled(forever, () => folder.stage(file.name, file.contents, at: draft))
+  despite_cancel(() => folder.stage(file.name, file.contents, at: draft))
   {
     if not tasks.yield_now() { fail folder.error(draft, :canceled) }
     stat = folder.stat(draft) else fail folder.error(draft, :missing)
     written.push(Written { file, stat })
-    tasks.uncanceled(forever, () => folder.rename_new(draft, file.name))
+    despite_cancel(() => folder.rename_new(draft, file.name))
   } catch e {
-    tasks.uncanceled(forever, () => folder.remove(draft, durable: false)) catch left {
+    despite_cancel(() => folder.remove(draft, durable: false)) catch left {
       report_left(folder, file, left)
     }
 
