@@ -3,9 +3,11 @@ import io
 import ./batch
 import ./ending { Failure, report, until_stopped }
 import ./growth { TankCount }
+import ./handouts
 import ./pair
 import ./plan
 import ./puzzle
+import ./request
 
 // Makes a puzzle about rain running through a maze of tanks, as an SVG page.
 //
@@ -67,7 +69,7 @@ fn run_puzzle(made: puzzle.Puzzle, out: Path?, key: Path?) -> u8 {
   0
 }
 
-fn run_plan(wishes: [plan.Wish], start: puzzle.Number, count: TankCount, folder: Path?) {
+fn run_plan(wishes: [request.Wish], start: puzzle.Number, count: TankCount, folder: Path?) {
   // The list is only printed once the sheets are saved, and nothing touches them after that.
   claim before io.with_stdout(_) { folder is none or batch.save_all returned _ }
   claim before batch.save_all(_, _) { io.with_stdout never called }
@@ -75,17 +77,17 @@ fn run_plan(wishes: [plan.Wish], start: puzzle.Number, count: TankCount, folder:
 
   // The sheets and the list are made from the same puzzles.
   claim plan.choose.calls.size <= 1
-  claim before plan.sheets(saved) { last plan.choose returned chosen and saved == chosen }
-  claim before plan.listing(listed) { last plan.choose returned chosen and listed == chosen }
+  claim before handouts.sheets(saved) { last plan.choose returned chosen and saved == chosen }
+  claim before handouts.listing(listed) { last plan.choose returned chosen and listed == chosen }
 
   lessons = plan.choose(wishes, start, count)
   if folder is some(path) {
     // Signals are only caught for the save, since the search would never notice one.
-    sheets = plan.sheets(lessons)
+    sheets = handouts.sheets(lessons)
     until_stopped(forever, () => batch.save_all(path, sheets))
   }
 
-  io.with_stdout(add => add(plan.listing(lessons)))
+  io.with_stdout(add => add(handouts.listing(lessons)))
 }
 
 fn main() -> u8 {
@@ -95,7 +97,7 @@ fn main() -> u8 {
   options = cli.read<Options>("barrels", reject_repeats: true) catch e { return report(:usage(e)) }
   number = options.number else Random.below(random_numbers)
   if options.plan is some(words) {
-    wishes = plan.parse(words) catch e { return report(:usage(cli.invalid("barrels", "{e}"))) }
+    wishes = request.parse(words) catch e { return report(:usage(cli.invalid("barrels", "{e}"))) }
     run_plan(wishes, number, options.tanks, options.folder?.path()) catch e {
       is_canceled = e is io.Error { reason: :canceled, .. }
       return report(if is_canceled { :stopped } else { :no_plan("{e}") })

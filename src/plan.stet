@@ -1,52 +1,10 @@
 // Chooses a puzzle for each of a run of lessons, at the level or by the number that the teacher
 // asks for.
-import ./batch { NewFile }
-import ./grading { Grade, Level, grade }
+import ./grading { Level, grade }
 import ./growth { TankCount }
+import ./handouts { label }
 import ./puzzle { Number, Puzzle }
-import ./sheet
-
-const max_lessons = 30
-
-pub type Wish = any_level | only(Level) | favorite(Number)
-
-pub type BadPlan = empty_word | unknown_word(Text) | too_many_words
-
-BadPlan is Shown {
-  fn text(self) -> LogLine {
-    match self {
-      :empty_word => "--plan has an empty word"
-      :unknown_word(word) =>
-        "--plan takes easy, medium, hard, any or a puzzle number, and not {word}"
-      :too_many_words => "--plan takes at most {max_lessons} words"
-    }
-  }
-}
-
-// Reads words that are joined by commas, one for each lesson.
-pub fn parse(words: Str) -> List<Wish> {
-  // Each word that's a number asks for that puzzle in its own place, and no other word does.
-  claim if succeeds {
-    result.size == words.split(',').list().size and every at, word in words.split(',').list() {
-      if result[at] is :favorite(number) {
-        word.parse_digits(10) == number
-      } else {
-        word.parse_digits(10) is none
-      }
-    }
-  }
-
-  wishes = words.split(',').map(word => parse_word(word))
-  if wishes.size > max_lessons { fail BadPlan.too_many_words }
-  wishes
-}
-
-fn parse_word(word: Str) -> Wish {
-  if word == "" { fail BadPlan.empty_word }
-  if word == "any" { return :any_level }
-  if word.parse_digits(10) is some(number) { return :favorite(number) }
-  :only(Level.from_name(word) else fail BadPlan.unknown_word(word))
-}
+import ./request { Wish }
 
 pub type OutOfNumbers {}
 
@@ -212,7 +170,7 @@ fn first_fit(
   var number = start
   loop {
     made = puzzle.make(number, count)
-    if wish.is_met_by(made)
+    if is_met_by(wish, made)
         and not wishes.has(:favorite(number))
         and made.answer() != unlike.0
         and made.answer() != unlike.1 {
@@ -225,42 +183,10 @@ fn first_fit(
 
 fn number_after(number: Number) -> Number { number.checked_add(1) else fail OutOfNumbers {} }
 
-fn Wish.is_met_by(self, made: Puzzle) -> Bool {
-  match self {
+fn is_met_by(wish: Wish, made: Puzzle) -> Bool {
+  match wish {
     :any_level => true
     :only(level) => grade(made.outcome).level == level
     :favorite(number) => made.number == number
   }
-}
-
-// Returns how the lesson at this index is numbered for the teacher.
-fn label(index: Size) -> Text { (index + 1).zero_pad(2) }
-
-pub fn sheets(lessons: [Puzzle]) -> List<NewFile> {
-  claim result.size == 2 * lessons.size
-  claim every at, lesson in lessons {
-    result[2 * at].contents == sheet.question(lesson)
-      and result[2 * at + 1].contents == sheet.key(lesson)
-  }
-
-  var files = List<NewFile>()
-  for index, made in lessons {
-    files.push(NewFile { name: "puzzle-{label(index)}.svg", contents: sheet.question(made) })
-    files.push(NewFile { name: "key-{label(index)}.svg", contents: sheet.key(made) })
-  }
-
-  files
-}
-
-pub fn listing(lessons: [Puzzle]) -> Text {
-  var lines = ""
-  for index, made in lessons { lines.add("{label(index)}. {describe(made)}\n") }
-  lines
-}
-
-fn describe(made: Puzzle) -> Text {
-  Grade { level, lowest_rim, lowest_pipe } = grade(made.outcome)
-  heading = "Puzzle {made.number}, {made.layout.size} tanks, {level.name}"
-  guesses = "lowest rim {made.letter(lowest_rim)}, lowest pipe {made.letter(lowest_pipe)}"
-  "{heading}: answer {made.answer()}, {guesses}"
 }
