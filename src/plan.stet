@@ -86,6 +86,7 @@ pub fn choose(wishes: [Wish], start: Number, count: TankCount) -> List<Puzzle> {
   }
 
   favorites = make_favorites(wishes, count)
+  reserved = favorite_numbers(wishes)
   var lessons = List<Puzzle>(), last_found: Number? = none
   for index, wish in wishes {
     invariant lessons.size == index and is_as_asked(lessons, wishes, start, count)
@@ -105,14 +106,24 @@ pub fn choose(wishes: [Wish], start: Number, count: TankCount) -> List<Puzzle> {
       previous.answer() != next.answer()
     }
 
-    if favorites.get(index) is some(favorite) {
-      lessons.push(favorite)
-      continue
+    level: Level? = match wish {
+      :any_level => none
+      :only(asked) => asked
+      :favorite(_) => {
+        lessons.push(favorites[index])
+        continue
+      }
+    }
+
+    gap = Gap {
+      level,
+      answer_before: lessons.last()?.answer(),
+      answer_after: favorites.get(index + 1)?.answer(),
+      reserved,
     }
 
     from = if last_found is some(number) { number_after(number) } else { start }
-    unlike = (lessons.last()?.answer(), favorites.get(index + 1)?.answer())
-    lesson = first_fit(wish, wishes, from, count, unlike)
+    lesson = first_fit(gap, from, count)
     last_found = lesson.number
     lessons.push(lesson)
   }
@@ -158,35 +169,33 @@ fn make_favorites(wishes: [Wish], count: TankCount) -> Map<Int, Puzzle> {
   favorites
 }
 
-// Returns the first puzzle, from `start` up, that meets the wish, isn't a favorite among `wishes`,
-// and has neither of the answers in `unlike`.
-fn first_fit(
-  wish: Wish,
-  wishes: [Wish],
-  start: Number,
-  count: TankCount,
-  unlike: (Char?, Char?),
-) -> Puzzle {
+fn favorite_numbers(wishes: [Wish]) -> List<Number> {
+  wishes.filter_map(wish => if wish is :favorite(number) { number } else { none })
+}
+
+// A lesson that the search has to fill.
+data Gap {
+  level: Level?,         // none if any will do
+  answer_before: Char?,  // the answer of the lesson before
+  answer_after: Char?,   // the answer of the lesson after, if that's a favorite
+  reserved: [Number],    // the number of every favorite in the plan
+}
+
+fn Gap.fits(self, made: Puzzle) -> Bool {
+  (@level is none or @level == grade(made.outcome).level)
+    and not @reserved.has(made.number)
+    and made.answer() != @answer_before
+    and made.answer() != @answer_after
+}
+
+// Returns the first puzzle, from `start` up, that fits the gap.
+fn first_fit(gap: Gap, start: Number, count: TankCount) -> Puzzle {
   var number = start
   loop {
     made = puzzle.make(number, count)
-    if is_met_by(wish, made)
-        and not wishes.has(:favorite(number))
-        and made.answer() != unlike.0
-        and made.answer() != unlike.1 {
-      return made
-    }
-
+    if gap.fits(made) { return made }
     number = number_after(number)
   }
 }
 
 fn number_after(number: Number) -> Number { number.checked_add(1) else fail OutOfNumbers {} }
-
-fn is_met_by(wish: Wish, made: Puzzle) -> Bool {
-  match wish {
-    :any_level => true
-    :only(level) => grade(made.outcome).level == level
-    :favorite(number) => made.number == number
-  }
-}
