@@ -1,6 +1,7 @@
 #!/bin/sh
 # A folder before `..` has to exist. This needs the built program, which checks its limits as it runs.
 set -eu
+. "$(dirname "$0")/helpers.sh"
 
 mkdir -p top/real
 echo 'my own notes' > top/real/notes.txt
@@ -11,9 +12,7 @@ cd top
 check_missing() {
   echo "trying $1"
   before=$(find . | sort)
-  code=0
-  "$PROGRAM" --plan any --number 1 --folder "$1" > ../out 2> ../err || code=$?
-  test "$code" = 1
+  exits_with 1 "$PROGRAM" --plan any --number 1 --folder "$1" > ../out 2> ../err
   test ! -s ../out
   if test "${2-}" = deep; then sed -i '/^Limits: /d' ../err; fi
 
@@ -51,7 +50,5 @@ check_saved real/.. .
 check_saved real/../. .
 
 # The limits deny a way to the folder through a link that's inside it. But nothing is missing.
-code=0
-"$PROGRAM" --plan any --number 1 --folder linked/../. 2> ../err || code=$?
-test "$code" = 1
+exits_with 1 "$PROGRAM" --plan any --number 1 --folder linked/../. 2> ../err
 grep -q 'access is denied' ../err

@@ -1,15 +1,7 @@
 #!/bin/sh
-# Runs plans on a real disk, with real links, limits and streams.
+# Saves plans on a real disk: the longest ones, and one among real links.
 set -eu
-
-# Runs the command after the first word, which is the exit code that it should have.
-exits_with() {
-  expected=$1
-  shift
-  code=0
-  "$@" 2> err || code=$?
-  test "$code" = "$expected"
-}
+. "$(dirname "$0")/helpers.sh"
 
 # Plans 30 lessons at the largest size, into folders that aren't there yet. Checks that each sheet is
 # what its number gives by itself, and that no puzzle, nor answer twice running, is repeated.
@@ -39,27 +31,10 @@ test "$(sed -n 'n;p' list | tr -d , | cut -d ' ' -f 3)" = "$favorites"
 mkdir real
 ln -s real linked
 ln -s ../nowhere real/key-02.svg
-exits_with 1 "$PROGRAM" --plan any,any -n 9 --folder linked > out
+exits_with 1 "$PROGRAM" --plan any,any -n 9 --folder linked > out 2> err
 grep -q key-02.svg err
 test ! -s out
 test "$(ls -A real)" = key-02.svg
 test ! -e nowhere
 "$PROGRAM" --plan any -n 9 --folder linked > out
 test -f real/key-01.svg
-
-# This limit on a file's size, in blocks of 512 bytes, lets the puzzle through but not its key.
-blocks=$(($(wc -c < real/puzzle-01.svg) / 512 + 1))
-(ulimit -f "$blocks" && exits_with 1 "$PROGRAM" --plan any -n 9 --folder small > out)
-grep -q small/key-01.svg err
-test ! -s out
-test -z "$(ls -A small)"
-"$PROGRAM" --plan any -n 9 --folder small > out
-
-# If the list can't be printed, the sheets stay.
-exits_with 1 "$PROGRAM" --plan any -n 9 --folder unlisted >&-
-diff -r small unlisted
-
-mkfifo pipe
-exec 3<> pipe 4> pipe 3<&-
-exits_with 141 "$PROGRAM" --plan any -n 9 --folder unread >&4
-diff -r small unread

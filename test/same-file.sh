@@ -2,6 +2,7 @@
 # If the puzzle and the key go to one file, the puzzle stays and the run fails. This needs a real
 # shell, since the simulated machine has no redirection.
 set -eu
+. "$(dirname "$0")/helpers.sh"
 
 "$PROGRAM" -n 1 --out puzzle.svg --key key.svg
 
@@ -9,9 +10,7 @@ set -eu
 check_refused() {
   echo "trying $1"
   rm -f same.svg
-  code=0
-  eval "\"\$PROGRAM\" -n 1 $1" 2> err || code=$?
-  test "$code" = 1
+  exits_with 1 eval "\"\$PROGRAM\" -n 1 $1" 2> err
   cmp same.svg puzzle.svg
   grep -q "the key wasn't saved" err
 }

@@ -1,14 +1,13 @@
 #!/bin/sh
 # Sends real signals. A shell's background job ignores SIGINT, so `env` undoes that.
 set -eu
+. "$(dirname "$0")/helpers.sh"
 
 # Sends the signal to the last background job, and checks the code that it ends with.
 ends_with() {
   kill -s "$1" $!
   kill -s CONT $! 2> /dev/null || true
-  code=0
-  wait $! || code=$?
-  test "$code" = "$2"
+  exits_with "$2" wait $!
 }
 
 ends_at_once() {

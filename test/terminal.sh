@@ -1,21 +1,21 @@
 #!/bin/sh
 # If the puzzle and the key go to one terminal, only the puzzle is printed, and the run fails.
 set -eu
+. "$(dirname "$0")/helpers.sh"
 
 "$PROGRAM" -n 1 --out puzzle.svg --key key.svg
 
-# Runs the command at a new terminal, and leaves what that showed in the file `screen`.
+# Runs the command at a new terminal, and leaves what that showed in the file `screen`. The first
+# word is the exit code that it should have.
 at_terminal() {
-  echo "trying $1"
-  code=0
-  SHELL=/bin/sh script -qec "$1" /dev/null < /dev/null > raw || code=$?
+  echo "trying $2"
+  exits_with "$1" env SHELL=/bin/sh script -qec "$2" /dev/null < /dev/null > raw
   tr -d '\r' < raw > screen
 }
 
 # Runs the program with these words after it, which send both sheets to its terminal.
 check_refused() {
-  at_terminal "\"\$PROGRAM\" -n 1 $1 2> err"
-  test "$code" = 1
+  at_terminal 1 "\"\$PROGRAM\" -n 1 $1 2> err"
   cmp screen puzzle.svg
   test "$(cat err)" = "barrels: --key names the puzzle's own file, so the key wasn't saved"
 }
@@ -38,8 +38,7 @@ check_refused '--out $(tty) --key /dev/tty < /dev/null > /dev/null'
 
 # Runs the program with these words after it, which send just one of the sheets to its terminal.
 check_shown() {
-  at_terminal "\"\$PROGRAM\" -n 1 $2"
-  test "$code" = 0
+  at_terminal 0 "\"\$PROGRAM\" -n 1 $2"
   cmp screen "$1"
 }
 
@@ -51,8 +50,7 @@ for saved in a.svg b.svg c.svg; do cmp "$saved" puzzle.svg; done
 check_shown puzzle.svg '--out /dev/tty --key /dev/null'
 
 # The puzzle may go to another terminal. Here that's the outer one, and the inner one gets the key.
-at_terminal 'export OUTER=$(tty)
+at_terminal 0 'export OUTER=$(tty)
   script -qec "\"\$PROGRAM\" -n 1 --key /dev/tty > \$OUTER" /dev/null < /dev/null > inner'
-test "$code" = 0
 cmp screen puzzle.svg
 tr -d '\r' < inner | cmp - key.svg
