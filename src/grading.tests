@@ -1,16 +1,13 @@
 import ./growth { TankCount }
 import ./model
-import ./plumbing { Height, Pipe, Tank }
+import ./plumbing { Height, Tank }
 import ./puzzle { Number, make }
+import ./samples { fed, top }
 import ./water { pour_until_overflow }
 
-fn fed(source: Size, outlet: Height, floor: Height, rim: Height, is_plugged: Bool = false) -> Tank {
-  Tank { width: 20, floor, rim, feed: Pipe { source, outlet, is_plugged } }
-}
-
-// Grades a top tank, from 100 to 200, with these tanks below it.
+// Grades the top tank, from 100 to 200, with these tanks below it.
 fn grade_below_top(below: List<Tank>) -> Grade {
-  tanks: List<Tank> = [Tank { width: 10, floor: 100, rim: 200 }]
+  tanks: List<Tank> = [top]
   grade(pour_until_overflow(System { tanks: tanks + below }))
 }
 

@@ -1,18 +1,4 @@
-import ./plumbing { Pipe }
-
-// A tank with its rim at 200 feeds two others. Each pair is an outlet and the rim that it leads to.
-fn fork(first: (Height, Height), second: (Height, Height), is_plugged: Bool = false) -> List<Tank> {
-  [
-    Tank { width: 50, floor: 100, rim: 200 },
-    Tank { width: 50, floor: 0, rim: first.1, feed: Pipe { source: 0, outlet: first.0 } },
-    Tank {
-      width: 50,
-      floor: 0,
-      rim: second.1,
-      feed: Pipe { source: 0, outlet: second.0, is_plugged },
-    },
-  ]
-}
+import ./samples { fork }
 
 test "heights that are 10 cm apart can be told apart" {
   expect is_legible(fork((120, 140), (130, 190)))

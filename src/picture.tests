@@ -4,7 +4,7 @@ import ./model
 import ./paint { Dot, Frame, Look, Painting, look_of, paint }
 import ./puzzle { Number, make }
 import ./reader {
-  Spot, attribute, between, catcher, funnel_x, letter_in, plug_spots, polylines, spot_at,
+  Spot, attribute, between, catcher, funnel_x, is_within, letter_in, plug_spots, polylines, spot_at,
   tanks_as_drawn, trace_line, vessels,
 }
 import ./sheet
@@ -80,10 +80,6 @@ fn on_page(painting: Painting, spot: Spot) -> Dot {
 fn look(painting: Painting, spot: Spot, right: F64 = 0.0, up: F64 = 0.0) -> Look {
   (x, y) = on_page(painting, spot)
   painting.look_at((x + right, y - up))
-}
-
-fn is_within(a: Spot, b: Spot, reach: Int) -> Bool {
-  (a.0 - b.0).abs() <= reach and (a.1 - b.1).abs() <= reach
 }
 
 fn both_sheets(number: Number, count: TankCount) -> List<Text> {

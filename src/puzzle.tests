@@ -1,6 +1,7 @@
 import fnv
 import ./model
-import ./plumbing { Height, Pipe, Tank }
+import ./plumbing { Height }
+import ./samples { fork }
 
 test "a puzzle's answer is the model's, and depends on its plugs" (
   number: Number,
@@ -58,19 +59,14 @@ test "always guessing one letter doesn't pay" {
   expect wins.size >= 6 and wins.all((_, times) => times <= 33)
 }
 
-fn fork(first_outlet: Height, second_outlet: Height) -> List<Placed> {
-  tanks = [
-    Tank { width: 50, floor: 100, rim: 200 },
-    Tank { width: 50, floor: 0, rim: 50, feed: Pipe { source: 0, outlet: first_outlet } },
-    Tank { width: 50, floor: 20, rim: 70, feed: Pipe { source: 0, outlet: second_outlet } },
-  ]
-  tanks.map(tank => Placed { tank, left: 0 })
+fn puzzle_with_outlets(first: Height, second: Height) -> Puzzle? {
+  Puzzle.of(1, fork((first, 50), (second, 70)).map(tank => Placed { tank, left: 0 }))
 }
 
 test "a tie or a near tie is discarded" {
-  expect Puzzle.of(1, fork(150, each(141, 150, 159))) is none
-  expect Puzzle.of(1, fork(150, 160))?.outcome.overflowing == 1
-  expect Puzzle.of(1, fork(150, 140))?.outcome.overflowing == 2
+  expect puzzle_with_outlets(150, each(141, 150, 159)) is none
+  expect puzzle_with_outlets(150, 160)?.outcome.overflowing == 1
+  expect puzzle_with_outlets(150, 140)?.outcome.overflowing == 2
 }
 
 // Lists all that makes one puzzle differ from another, with a line for each tank, wet or dry.

@@ -5,6 +5,11 @@ import ./plumbing { Pipe, Tank }
 // A point in the picture, with y measured up from the roof.
 pub type Spot = (Int, Int)
 
+// Whether the spots are at most `reach` apart, both across and up.
+pub fn is_within(a: Spot, b: Spot, reach: Int) -> Bool {
+  (a.0 - b.0).abs() <= reach and (a.1 - b.1).abs() <= reach
+}
+
 // The inside of a tank.
 pub data Vessel { left: Int, right: Int, floor: Int, rim: Int }
 

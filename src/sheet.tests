@@ -4,8 +4,8 @@ import ./model
 import ./plumbing { Tank }
 import ./puzzle { Number, make }
 import ./reader {
-  Spot, attribute, between, catcher, elements, letter_in, polylines, spot_at, tanks_as_drawn, texts,
-  trace_line, vessels,
+  attribute, between, catcher, elements, is_within, letter_in, polylines, spot_at, tanks_as_drawn,
+  texts, trace_line, vessels,
 }
 
 test "the key has the answer and the levels for the question's picture" (
@@ -133,8 +133,6 @@ test "outlets and rims are at least 4 mm apart on paper" (number: Number, count:
   }
 }
 
-fn is_near(a: Spot, b: Spot) -> Bool { (a.0 - b.0).abs() < 12 and (a.1 - b.1).abs() < 12 }
-
 test "nothing is off the page, crossed or hidden" (number: Number, count: TankCount) {
   svg = question(make(number, count))
   all = vessels(svg)
@@ -154,6 +152,8 @@ test "nothing is off the page, crossed or hidden" (number: Number, count: TankCo
 
   for index, spots in pipes {
     expect not spots[1..spots.size - 1].any(spot => all.any(vessel => vessel.contains(spot)))
-    for other in pipes[..index] { expect not spots.any(a => other.any(b => is_near(a, b))) }
+    for other in pipes[..index] {
+      expect not spots.any(a => other.any(b => is_within(a, b, 11)))
+    }
   }
 }

@@ -1,12 +1,7 @@
 import random
 import ./model
 import ./plumbing { Pipe }
-
-fn fed(source: Size, outlet: Height, floor: Height, rim: Height, is_plugged: Bool = false) -> Tank {
-  Tank { width: 20, floor, rim, feed: Pipe { source, outlet, is_plugged } }
-}
-
-const top = Tank { width: 10, floor: 100, rim: 200 }
+import ./samples { fed, top }
 
 test "a lone tank fills to its rim" {
   outcome = pour_until_overflow(System { tanks: [top] })
