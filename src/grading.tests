@@ -44,7 +44,7 @@ test level_with_plugs_at {
 
 fn checked_level(number: Number, count: TankCount) -> Level {
   made = make(number, count)
-  tanks = made.layout.map(placed => placed.tank)
+  tanks = made.tanks()
   graded = grade(made.outcome)
   expect graded.lowest_rim == model.guess_lowest_rim(tanks)
   expect graded.lowest_pipe == model.guess_lowest_pipe(tanks)

@@ -1,6 +1,8 @@
 // Grows a random branching layout, by hanging one tank at a time from those already there.
 import random { Rng }
-import ./layout { Placed, Point, bounds, center, has_room, pipe_bore, wall_height, wall_width }
+import ./layout {
+  Placed, Point, bounds, center, has_room, pipe_bore, tanks_of, wall_height, wall_width,
+}
 import ./legibility { is_legible }
 import ./plumbing { Height, Pipe, Tank }
 
@@ -59,9 +61,7 @@ fn Builder.place_top_tank(edit self) {
 
 fn Builder.try_to_add_tank(edit self) {
   new = @propose(@rng.below(@layout.size)) else return
-  if has_room(@layout, new) and is_legible(@layout.map(placed => placed.tank) + [new.tank]) {
-    @layout.push(new)
-  }
+  if has_room(@layout, new) and is_legible(tanks_of(@layout) + [new.tank]) { @layout.push(new) }
 }
 
 // Returns a tank that's fed from `source` and stands lower, without looking at what's in its way.

@@ -9,7 +9,7 @@ fn first_grown(seed: u32, count: TankCount) -> List<Placed> {
 
 test "a layout is a legible system, with room for each tank" (seed: u32, count: TankCount) {
   layout = first_grown(seed, count)
-  system = System { tanks: layout.map(placed => placed.tank) }
+  system = System { tanks: tanks_of(layout) }
   expect system.tanks.size == count and is_legible(system.tanks)
   for index, placed in layout { expect has_room(layout[..index], placed) }
 }

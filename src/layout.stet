@@ -20,6 +20,12 @@ pub data Placed { tank: Tank, left: Int, route: List<Point> = [] }
 pub fn Placed.right(self) -> Int { @left + @tank.width }
 pub fn Placed.middle(self) -> Int { @left + @tank.width / 2 }
 
+pub fn tanks_of(layout: [Placed]) -> List<Tank> {
+  claim result.size == layout.size and every at, placed in layout { result[at] == placed.tank }
+
+  layout.map(placed => placed.tank)
+}
+
 pub data Area { left: Int, right: Int, bottom: Int, top: Int }
 
 fn Area.is_clear_of(self, other: Area) -> Bool {

@@ -19,7 +19,7 @@ test "the picture has the puzzle's tanks, lettered from left to right" (
 ) {
   made = make(number, count)
   svg = sheet.question(made)
-  expect tanks_as_drawn(svg) == made.layout.map(placed => placed.tank)
+  expect tanks_as_drawn(svg) == made.tanks()
 
   in_order = vessels(svg).sorted_by(vessel => ((vessel.left + vessel.right) / 2, -vessel.rim))
   expect in_order.map(vessel => letter_in(svg, vessel)).join("") == "ABCDEFGHJKLM"[..count]

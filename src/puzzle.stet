@@ -2,7 +2,7 @@
 // asking about.
 import random { Rng }
 import ./growth { TankCount, grow }
-import ./layout { Placed }
+import ./layout { Placed, tanks_of }
 import ./legibility { is_legible }
 import ./plumbing { System, Tank }
 import ./water { Outcome, pour_until_overflow }
@@ -15,19 +15,21 @@ pub type Puzzle {
   pub readonly outcome: Outcome,
 }
   // The outcome is that of the tanks in the layout.
-  claim @outcome.water.system.tanks == @layout.map(placed => placed.tank)
-  claim is_legible(@outcome.water.system.tanks)
-  claim are_heights_apart(@outcome.water.system.tanks)
+  claim @outcome.water.system.tanks == @tanks()
+  claim is_legible(@tanks())
+  claim are_heights_apart(@tanks())
   // The key's last step is the answer's overflow.
   claim @outcome.events.last() is some(last)
     and last.stop.change is :overflows
     and last.stop.tank == @outcome.overflowing
   // The answer is the only tank at its rim, and no other is close.
   claim @outcome.overflowing < @layout.size
-  claim every index, tank in @outcome.water.system.tanks {
+  claim every index, tank in @tanks() {
     level = @outcome.water.levels[index]
     if index == @outcome.overflowing { level == tank.rim } else { level <= tank.rim - four_mm }
   }
+
+pub fn Puzzle.tanks(self) -> List<Tank> { tanks_of(@layout) }
 
 // This many centimeters print as 4 mm. The claims have their own figure and their own rule, so that
 // a slip in `legibility` can't loosen them.
@@ -48,8 +50,8 @@ spec fn are_heights_apart(tanks: [Tank]) -> Bool {
   }
 }
 
-spec fn is_worth_asking(outcome: Outcome) -> Bool {
-  (tanks, levels) = (outcome.water.system.tanks, outcome.water.levels)
+spec fn is_worth_asking(puzzle: Puzzle) -> Bool {
+  (tanks, levels) = (puzzle.tanks(), puzzle.outcome.water.levels)
   wet_count = range_list(0, tanks.size).count(index => levels[index] > tanks[index].floor)
 
   // A false trail is an open pipe out of a wet tank, whose water never gets above the outlet, and
@@ -63,7 +65,7 @@ spec fn is_worth_asking(outcome: Outcome) -> Bool {
 
   2 * wet_count >= tanks.size
     and has_false_trail
-    and any event in outcome.events { event.stop.change is :backs_up }
+    and any event in puzzle.outcome.events { event.stop.change is :backs_up }
 }
 
 // Growing a layout costs much more than solving it, so each gets several choices of plugs.
@@ -71,7 +73,7 @@ const plug_choices_per_layout = 20
 
 pub fn make(number: Number, count: TankCount) -> Puzzle {
   claim result.number == number and result.layout.size == count
-  claim is_worth_asking(result.outcome)
+  claim is_worth_asking(result)
 
   var rng = random.stream(number, count)
   loop {
@@ -85,17 +87,15 @@ pub fn make(number: Number, count: TankCount) -> Puzzle {
 
 // Returns none if the layout has a tie, or heights that are too close to tell apart.
 pub fn Puzzle.of(number: Number, take layout: List<Placed>) -> Puzzle? {
-  claim (result is not none) == is_legible((old layout).map(placed => placed.tank))
+  claim (result is not none) == is_legible(tanks_of(old layout))
   claim if result is some(puzzle) { puzzle.number == number and puzzle.layout == old layout }
 
-  if not is_legible(layout.map(placed => placed.tank)) { return none }
+  if not is_legible(tanks_of(layout)) { return none }
   outcome = solve(layout)
   Puzzle { number, layout, outcome }
 }
 
-fn solve(layout: [Placed]) -> Outcome {
-  pour_until_overflow(System { tanks: layout.map(placed => placed.tank) })
-}
+fn solve(layout: [Placed]) -> Outcome { pour_until_overflow(System { tanks: tanks_of(layout) }) }
 
 fn with_plugs(take layout: List<Placed>, edit rng: Rng) -> List<Placed> {
   claim result.size == (old layout).size
@@ -110,7 +110,7 @@ fn with_plugs(take layout: List<Placed>, edit rng: Rng) -> List<Placed> {
 }
 
 fn Puzzle.is_interesting(self, answer_without_plugs: Size) -> Bool {
-  claim if result { is_worth_asking(@outcome) }
+  claim if result { is_worth_asking(self) }
 
   var wet_count = 0
   for index in 0..@layout.size {

@@ -8,7 +8,7 @@ test "a puzzle's answer is the model's, and depends on its plugs" (
   count: TankCount,
 ) {
   puzzle = make(number, count)
-  var tanks = puzzle.layout.map(placed => placed.tank)
+  var tanks = puzzle.tanks()
   prediction = model.predict(tanks)
   expect tanks.size == count
   expect puzzle.outcome.overflowing == prediction.overflowing
@@ -31,7 +31,7 @@ test "by the model, a puzzle has a tank that backs up, and a false trail" (
   number: Number,
   count: TankCount,
 ) {
-  tanks = make(number, count).layout.map(placed => placed.tank)
+  tanks = make(number, count).tanks()
   prediction = model.predict(tanks)
   var has_backed_up = false, has_false_trail = false
   for index, tank in tanks {
