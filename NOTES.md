@@ -28,9 +28,10 @@
 - A puzzle has two plugs, or three if it has ten tanks or more. Unless it's hard, they may stay dry.
 - Every tank's floor is lower than that of the tank that feeds it, but its rim may be higher.
 - Tanks are lettered from left to right, with no I.
-- One pipe or device counts as one file for both sheets, even /dev/null. /dev/tty counts only as the
-  terminal that it stands for. If a name can't be looked up to compare it, the key isn't written,
-  and the run fails.
+- If both sheets go to one file, the puzzle stays. One pipe or device counts as one file, even
+  /dev/null, and /dev/tty counts only as the terminal that it stands for. If a name can't be looked
+  up to compare it, the key isn't written either, and the run fails.
+- There's no warning about the key if the puzzle is known not to have been written.
 - A favorite's leading zeros don't matter, and it may be below the starting number.
 - Favorites that clash are refused before any search, and the first two such lessons are named.
 - If several names follow the `..` after a missing folder, as in `missing/../spring/week`, the
